@@ -9,6 +9,10 @@ pub fn Bounds.holds(self, point: Position) -> Bool {
   @south <= point.latitude <= @north and @west <= point.longitude <= @east
 }
 
+pub fn Bounds.encloses(self, inner: Bounds) -> Bool {
+  @south <= inner.south and inner.north <= @north and @west <= inner.west and inner.east <= @east
+}
+
 // Four neighboring nodes: where they are, and the separation at each.
 pub data Cell {
   bounds: Bounds,

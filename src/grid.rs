@@ -1,0 +1,162 @@
+//! Reads a geoid grid in NGS's ASCII format, and finds the four nodes around a point.
+//!
+//! The first line has the latitude and longitude of the south-west node, the spacing of the rows
+//! and of the columns in degrees, the number of rows and of columns, and NGS's kind, which is 1.
+//! The separations follow in metres, with rows from south to north, each from west to east.
+
+// stet writes this module, which has the types of grid.stet.
+mod stet;
+use std::error::Error;
+use stet::*;
+
+// These are the scales and ranges of the types in units.stet.
+const UNITS_PER_DEGREE: f64 = 1e9;
+const UNITS_PER_METRE: f64 = 1e4;
+const MAX_LATITUDE: f64 = 90.0;
+const MAX_LONGITUDE: f64 = 360.0;
+const MAX_SEPARATION: f64 = 200.0;
+
+pub struct Grid {
+    latitudes: Axis,
+    longitudes: Axis,
+    /// In tenths of a millimetre, in the file's order.
+    separations: Vec<i32>,
+}
+
+impl Grid {
+    pub fn load(file: &str) -> Result<Grid, Box<dyn Error>> {
+        Ok(Grid::parse(&std::fs::read_to_string(file)?)?)
+    }
+
+    pub fn edges(&self) -> Bounds {
+        let (south, north) = self.latitudes.ends();
+        let (west, east) = self.longitudes.ends();
+        Bounds { south, north, west, east }
+    }
+
+    pub fn cell_around(&self, point: &Position, _edges: &Bounds) -> Option<Cell> {
+        let row = self.latitudes.interval_around(point.latitude)?;
+        let column = self.longitudes.interval_around(point.longitude)?;
+        Some(Cell {
+            bounds: Bounds {
+                south: self.latitudes.nodes[row],
+                north: self.latitudes.nodes[row + 1],
+                west: self.longitudes.nodes[column],
+                east: self.longitudes.nodes[column + 1],
+            },
+            south_west: self.separation(row, column),
+            south_east: self.separation(row, column + 1),
+            north_west: self.separation(row + 1, column),
+            north_east: self.separation(row + 1, column + 1),
+        })
+    }
+
+    fn separation(&self, row: usize, column: usize) -> Metres {
+        Metres::from_units(self.separations[row * self.longitudes.nodes.len() + column].into())
+    }
+
+    fn parse(text: &str) -> Result<Grid, String> {
+        // Nothing else would show that the last number has lost some of its digits.
+        if !text.ends_with('\n') {
+            return Err("it doesn't end with a line break, so it may have been cut short".into());
+        }
+
+        let mut lines = text.lines();
+        let header = lines
+            .next()
+            .and_then(Header::parse)
+            .ok_or("line 1 should be: south west row-spacing column-spacing rows columns 1")?;
+
+        let mut separations = Vec::new();
+        for (line, number) in lines.zip(2u64..) {
+            for word in line.split_ascii_whitespace() {
+                separations.push(parse_separation(word).ok_or_else(|| {
+                    format!("line {number}: a separation should be from -200 to 200 metres")
+                })?);
+            }
+        }
+
+        // This comes before the axes, so that a damaged header can't ask for all the memory.
+        let Header { rows, columns, .. } = header;
+        if rows < 2 || columns < 2 {
+            return Err("a grid needs at least two rows and two columns".into());
+        }
+        if rows.checked_mul(columns) != Some(separations.len()) {
+            let found = separations.len();
+            return Err(format!("it has {found} separations for {rows} by {columns} nodes"));
+        }
+
+        Ok(Grid {
+            latitudes: Axis::new(header.south, header.row_spacing, rows, MAX_LATITUDE)
+                .ok_or("its latitudes should rise, and stay from -90 to 90")?,
+            longitudes: Axis::new(header.west, header.column_spacing, columns, MAX_LONGITUDE)
+                .ok_or("its longitudes should rise, and stay from -360 to 360")?,
+            separations,
+        })
+    }
+}
+
+struct Header {
+    south: f64,
+    west: f64,
+    row_spacing: f64,
+    column_spacing: f64,
+    rows: usize,
+    columns: usize,
+}
+
+impl Header {
+    fn parse(line: &str) -> Option<Header> {
+        let words: Vec<&str> = line.split_ascii_whitespace().collect();
+        let [south, west, row_spacing, column_spacing, rows, columns, "1"] = words[..] else {
+            return None;
+        };
+
+        Some(Header {
+            south: south.parse().ok()?,
+            west: west.parse().ok()?,
+            row_spacing: row_spacing.parse().ok()?,
+            column_spacing: column_spacing.parse().ok()?,
+            rows: rows.parse().ok()?,
+            columns: columns.parse().ok()?,
+        })
+    }
+}
+
+/// The latitudes of the rows, or the longitudes of the columns. There are at least two, and they
+/// rise. Each is rounded once, here, so that no float decides which side of a node a point is on.
+struct Axis {
+    nodes: Vec<Degrees>,
+}
+
+impl Axis {
+    fn new(first: f64, spacing: f64, count: usize, limit: f64) -> Option<Axis> {
+        let nodes = (0..count)
+            .map(|index| to_units(first + spacing * index as f64, UNITS_PER_DEGREE, limit))
+            .map(|units| units.map(Degrees::from_units))
+            .collect::<Option<Vec<_>>>()?;
+        nodes.is_sorted_by(|a, b| a < b).then_some(Axis { nodes })
+    }
+
+    fn ends(&self) -> (Degrees, Degrees) {
+        (self.nodes[0], self.nodes[self.nodes.len() - 1])
+    }
+
+    /// Returns the index of the lower of two neighboring nodes that have the angle between them.
+    /// An angle on the last node belongs to the interval before it.
+    fn interval_around(&self, angle: Degrees) -> Option<usize> {
+        let (first, last) = self.ends();
+        let inner_nodes = &self.nodes[1..self.nodes.len() - 1];
+        (first..=last).contains(&angle).then(|| inner_nodes.partition_point(|&node| node <= angle))
+    }
+}
+
+fn parse_separation(word: &str) -> Option<i32> {
+    to_units(word.parse().ok()?, UNITS_PER_METRE, MAX_SEPARATION)?.try_into().ok()
+}
+
+/// Rounds to a whole number of units. Returns None for a NaN, or beyond the limit on either side.
+fn to_units(value: f64, scale: f64, limit: f64) -> Option<i64> {
+    let units = (value * scale).round();
+    (units.abs() <= limit * scale).then_some(units as i64)
+}

@@ -1,0 +1,2 @@
+ncols 2
+nrows 2
