@@ -1,0 +1,49 @@
+// The geoid's separation from the ellipsoid at any position that the grid covers.
+import grants
+import ./cells { Bounds }
+import ./grid { Grid, Grids }
+import ./units { Degrees, Longitude, Position, Separation }
+
+const full_turn: Degrees = 360
+
+pub type Geoid { grid: Grid, pub readonly edges: Bounds }
+
+pub fn Geoid.load(file: grants.Readable) -> Geoid {
+  loaded = Grid.load(file)
+  edges = loaded.edges()
+  Geoid { grid: loaded, edges }
+}
+
+// Whether the position is on the grid, under any name for its longitude.
+pub spec fn Geoid.covers(self, position: Position) -> Bool {
+  @edges.south <= position.latitude <= @edges.north and any turns in -2..=2 {
+    @edges.west <= position.longitude + full_turn * turns <= @edges.east
+  }
+}
+
+// Returns none if the position's cell would need a node beyond the grid's edge.
+pub fn Geoid.separation_at(self, position: Position) -> Separation? {
+  claim (result is not none) == @covers(position)
+  claim if result is some(separation) {
+    any Grids.cell_around(_, point, _) returned some(cell) {
+      is_same_place(point, position)
+        and cell.bounds.holds(point)
+        and @edges.encloses(cell.bounds)
+        and cell.is_bilinear(point, separation)
+        and cell.smallest() <= separation <= cell.largest()
+    }
+  }
+
+  // A grid may call a meridian 254 where a receiver calls it -106, so use the first name for it
+  // that isn't west of the grid. If that's too large for a longitude, it's east of the grid too.
+  eastward = (position.longitude - @edges.west).units.floor_mod(full_turn.units)
+  longitude = try Longitude.of(@edges.west + Degrees.units(eastward))
+
+  point = Position { ..position, longitude }
+  cell = try @grid.cell_around(point, @edges)
+  cell.interpolate(point)
+}
+
+spec fn is_same_place(a: Position, b: Position) -> Bool {
+  a.latitude == b.latitude and (a.longitude - b.longitude) % full_turn == 0
+}
