@@ -1,0 +1,52 @@
+const header = "benchmark,latitude,longitude,ellipsoidal_height\n"
+
+fn mistake_of(bytes: [u8]) -> Text {
+  _ = read_observations(bytes) catch e { return "{e}" }
+  "none"
+}
+
+test "columns are found by name, whatever else a spreadsheet adds" {
+  text = "\u{feff}Longitude, Benchmark ,note,LATITUDE,ellipsoidal_height\r\n"
+    + "-105.5,\"K 1, reset\",windy, 40.25 ,1600.12345\r\n,,,,\r\n\r\n"
+  expect read_observations(text) == [
+    Observation {
+      benchmark: "K 1, reset",
+      position: Position { latitude: 40.25, longitude: -105.5 },
+      ellipsoidal_height: 1600.1235,
+    },
+  ]
+}
+
+test "a benchmark may be observed more than once" {
+  expect read_observations("{header}A,40,-105,1\nA,40,-105,2").size == 2
+}
+
+test "a mistake is reported with its line" {
+  good = "{header}A,40,-105,1\n"
+  expect mistake_of("{good} ,40,-105,1") == "line 3: the benchmark has no name"
+  expect mistake_of("{good}B,-105,40,1") == "line 3: latitude should be from -90 to 90 degrees"
+  expect mistake_of("{good}B,40,105W,1") == "line 3: longitude should be from -360 to 360 degrees"
+  expect mistake_of("{good}B,40,-105,")
+    == "line 3: the height should be from -100000 to 100000 metres"
+  expect mistake_of("{good}B,40,-10").contains("line 3")
+}
+
+test "a file that isn't a list of observations is refused" {
+  expect mistake_of("") == "it has no benchmark column"
+  expect mistake_of("benchmark,height\nA,1\n") == "it has no latitude column"
+  expect mistake_of(header) == "it has no observations"
+  expect mistake_of([0xff, 0xfe]) == "it isn't UTF-8 text"
+}
+
+test "each benchmark has one published height" {
+  expect read_published("benchmark,height\nA,1.5\nB,-2\n").get("B") == -2
+  expect read_published("benchmark,height\nA,1.5\nA ,2\n") fails e
+    and "{e}" == `line 3: "A" is listed twice`
+}
+
+test "a damaged file is read or refused, and never panics" (position: u16, new_byte: u8?) {
+  var bytes = copy "{header}\"A\",40.0000000001,-105.5,1600.12345\r\n".bytes
+  index = Int(position) % bytes.size
+  if new_byte is some(byte) { bytes[index] = byte } else { bytes.truncate(index) }
+  _ = mistake_of(bytes)
+}

@@ -1,0 +1,117 @@
+// Turns observations into leveled heights, and compares those with the published ones.
+import csv
+import ./geoid { Geoid }
+import ./inputs { Observation }
+import ./units { Degrees, Height, Metres, Separation, Tolerance }
+
+pub type Status = ok | exceeds_tolerance | unpublished | outside_grid
+
+// One row of a results file. The fields are its columns.
+pub data Row {
+  benchmark: Text,
+  latitude: Degrees,
+  longitude: Degrees,
+  ellipsoidal_height: Metres,
+  separation: Metres?,
+  leveled_height: Metres?,
+  published_height: Metres?,
+  difference: Metres?,
+  status: Status,
+}
+
+Row is csv.Csv
+
+// Whether the numbers in a row agree with each other and with its status, as a surveyor would check
+// them by hand.
+spec fn Row.adds_up(self, tolerance: Metres) -> Bool {
+  match (@separation, @leveled_height, @published_height, @difference) {
+    (none, none, _, none) => @status is :outside_grid
+    (some(separation), some(leveled), none, none) =>
+      leveled + separation == @ellipsoidal_height and @status is :unpublished
+    (some(separation), some(leveled), some(published), some(difference)) => leveled + separation
+        == @ellipsoidal_height
+      and published + difference == leveled
+      and if published - tolerance <= leveled <= published + tolerance {
+        @status is :ok
+      } else {
+        @status is :exceeds_tolerance
+      }
+    else => false
+  }
+}
+
+spec fn Row.is_for(self, observation: Observation) -> Bool {
+  @benchmark == observation.benchmark
+    and @latitude == observation.position.latitude
+    and @longitude == observation.position.longitude
+    and @ellipsoidal_height == observation.ellipsoidal_height
+}
+
+fn compare(
+  observation: Observation,
+  separation: Separation?,
+  published: Height?,
+  tolerance: Tolerance,
+) -> Row {
+  claim result.is_for(observation) and result.adds_up(tolerance)
+  claim result.separation == separation and result.published_height == published
+
+  var row = Row {
+    benchmark: observation.benchmark,
+    latitude: observation.position.latitude,
+    longitude: observation.position.longitude,
+    ellipsoidal_height: observation.ellipsoidal_height,
+    separation,
+    leveled_height: none,
+    published_height: published,
+    difference: none,
+    status: :outside_grid,
+  }
+
+  leveled = observation.ellipsoidal_height - (separation else return row)
+  row.leveled_height = leveled
+  row.status = :unpublished
+
+  difference = leveled - (published else return row)
+  row.difference = difference
+  row.status = if difference.abs() > tolerance { :exceeds_tolerance } else { :ok }
+  row
+}
+
+// What a campaign's observations are converted with, and compared against.
+pub data Reference { geoid: Geoid, published: Map<Text, Height>, tolerance: Tolerance }
+
+// Returns a row for each observation, in the same order.
+pub fn Reference.convert(self, observations: [Observation]) -> List<Row> {
+  claim result.size == observations.size
+  claim every at, row in result {
+    row.is_for(observations[at])
+      and row.adds_up(@tolerance)
+      and row.published_height == @published.get(row.benchmark)
+      and (row.leveled_height is not none) == @geoid.covers(observations[at].position)
+  }
+
+  var rows = List<Row>()
+  for observation in observations {
+    separation = @geoid.separation_at(observation.position)
+    rows.push(compare(observation, separation, @published.get(observation.benchmark), @tolerance))
+  }
+
+  rows
+}
+
+pub fn to_csv(rows: [Row]) -> Text {
+  var writer = csv.Writer.for_programs(',', line_ending: :lf)
+  {
+    writer.write_header<Row>()
+    for row in rows { writer.write_record(row) }
+  } catch _ {
+    panic("every field of a Row fits in a cell")
+  }
+
+  writer.take_text()
+}
+
+pub fn summary(rows: [Row]) -> Text {
+  Status.all.map(status => "{rows.count(row => row.status == status)} {status.name}").join(", ")
+}

@@ -1,0 +1,47 @@
+import grants
+import ./units { Position }
+
+fn observed(benchmark: Str, height: Height) -> Observation {
+  Observation {
+    benchmark,
+    position: Position { latitude: 40, longitude: -106 },
+    ellipsoidal_height: height,
+  }
+}
+
+test "a difference is flagged only beyond the tolerance, in either direction" {
+  observation = observed("A", 100)
+  expect compare(observation, -16, each(115.98, 116, 116.02), 0.02).status is :ok
+  expect compare(observation, -16, each(115.9799, 116.0201), 0.02).status is :exceeds_tolerance
+}
+
+test "a results file has every kind of row" {
+  reference = Reference {
+    geoid: Geoid.load(grants.readable("testdata/geoid.asc")),
+    published: Map.of_pairs([("A", 116.01), ("007", 116), ("far", 5)]),
+    tolerance: 0.02,
+  }
+
+  far = Observation { ..observed("far", 1), position: Position { latitude: 42, longitude: -106 } }
+  rows =
+    reference.convert([observed("A", 100), observed("007", 100.03), observed("B, 2", -20), far])
+  expect to_csv(rows) == """
+    benchmark,latitude,longitude,ellipsoidal_height,separation,leveled_height,published_height,difference,status
+    A,40.000000000,-106.000000000,100.0000,-16.0000,116.0000,116.0100,-0.0100,ok
+    007,40.000000000,-106.000000000,100.0300,-16.0000,116.0300,116.0000,0.0300,exceeds_tolerance
+    "B, 2",40.000000000,-106.000000000,-20.0000,-16.0000,-4.0000,,,unpublished
+    far,42.000000000,-106.000000000,1.0000,,,5.0000,,outside_grid
+
+    """
+  expect summary(rows[..3]) == "1 ok, 1 exceeds_tolerance, 1 unpublished, 0 outside_grid"
+}
+
+test "a row reads back from its file exactly" (
+  observation: Observation,
+  separation: Separation?,
+  published: Height?,
+  tolerance: Tolerance,
+) {
+  row = compare(Observation { ..observation, benchmark: "A" }, separation, published, tolerance)
+  expect csv.decode<Row>(to_csv([row]), ',') == [row]
+}
