@@ -112,6 +112,10 @@ pub fn to_csv(rows: [Row]) -> Text {
   writer.take_text()
 }
 
-pub fn summary(rows: [Row]) -> Text {
-  Status.all.map(status => "{rows.count(row => row.status == status)} {status.name}").join(", ")
+pub fn summary(rows: [Row]) -> LogLine {
+  ok = rows.count(row => row.status is :ok)
+  flagged = rows.count(row => row.status is :exceeds_tolerance)
+  unpublished = rows.count(row => row.status is :unpublished)
+  refused = rows.count(row => row.status is :outside_grid)
+  "{ok} ok, {flagged} over tolerance, {unpublished} unpublished, {refused} outside the grid"
 }

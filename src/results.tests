@@ -33,7 +33,7 @@ test "a results file has every kind of row" {
     far,42.000000000,-106.000000000,1.0000,,,5.0000,,outside_grid
 
     """
-  expect summary(rows[..3]) == "1 ok, 1 exceeds_tolerance, 1 unpublished, 0 outside_grid"
+  expect "{summary(rows[..3])}" == "1 ok, 1 over tolerance, 1 unpublished, 0 outside the grid"
 }
 
 test "a row reads back from its file exactly" (

@@ -1,0 +1,47 @@
+// The campaign folder. Observation files stay where they land, and each one's results go in
+// results/ under the same name. A results file appears whole or not at all, and is itself the
+// record that the work was done, so no crash can leave the two out of step.
+import io
+import ./inputs
+import ./results { Reference, Row }
+
+pub data Campaign { folder: Path, published_file: Path, reference: Reference }
+
+pub type Outcome =
+  | written(List<Row>)
+  | already_written
+  // There are earlier results, which aren't what the file converts to now.
+  | outdated
+
+// Programs give a file a hidden name while they save it, and Excel marks an open file with ~$.
+fn is_observation_name(name: Str) -> Bool {
+  name.lower_ascii().ends_with(".csv") and not name.starts_with(".") and not name.starts_with("~$")
+}
+
+pub fn Campaign.file(self, name: Str) -> Path { "{@folder}/{name}" }
+
+// The crew may keep the published heights in the campaign folder too.
+pub fn Campaign.has_observation_file(self, name: Str) -> Bool {
+  is_observation_name(name)
+    and io.stat(@file(name))?.kind == :file
+    and not io.is_same_file(@file(name), @published_file)
+}
+
+// Converts an observation file and writes its results, unless it has some already.
+pub fn Campaign.process(self, name: Str) -> Outcome {
+  claim io.save_new.calls.size <= 1
+  claim if succeeds { (result is :written(_)) == (io.save_new returned _) }
+
+  observations = inputs.read_observations(io.read(@file(name)))
+  rows = @reference.convert(observations)
+  text = results.to_csv(rows)
+
+  results_file: Path = "{@folder}/results/{name}"
+  if io.exists(results_file) {
+    return if io.read(results_file) == text.bytes { :already_written } else { :outdated }
+  }
+
+  io.make_folders("{@folder}/results")
+  io.save_new(results_file, text)
+  :written(rows)
+}
