@@ -20,11 +20,12 @@ fn is_observation_name(name: Str) -> Bool {
 
 pub fn Campaign.file(self, name: Str) -> Path { "{@folder}/{name}" }
 
-// The crew may keep the published heights in the campaign folder too.
-pub fn Campaign.has_observation_file(self, name: Str) -> Bool {
-  is_observation_name(name)
-    and io.stat(@file(name))?.kind == :file
-    and not io.is_same_file(@file(name), @published_file)
+// Returns none unless there's an observation file of that name. The crew may keep the published
+// heights in the campaign folder too.
+pub fn Campaign.stat_observation_file(self, name: Str) -> io.Stat? {
+  if not is_observation_name(name) { return none }
+  stat = try io.stat(@file(name))
+  if stat.kind is :file and not io.is_same_file(@file(name), @published_file) { stat } else { none }
 }
 
 // Converts an observation file and writes its results, unless it has some already.

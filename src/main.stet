@@ -1,4 +1,6 @@
 // heights --grid FILE --published FILE --tolerance METRES CAMPAIGN
+//
+// Runs until it's stopped. It needs no cleanup, so it leaves signals alone.
 import cli
 import grants
 import io
@@ -12,7 +14,7 @@ import ./units { Tolerance }
 // `save_new` only writes a whole file under a free name, so nothing is ever replaced or removed.
 claim never uses files except [files.read, io.lock, io.make_folders, io.save_new]
 
-// Converts satellite heights to leveled heights, for each observation file in a campaign folder.
+// Converts satellite heights to leveled heights, for each file that lands in a campaign folder.
 data Options {
   grid: cli.File,        // the geoid grid, in NGS's ASCII format
   published: cli.File,   // the benchmarks' published heights, as CSV

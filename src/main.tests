@@ -1,5 +1,7 @@
 // These tests run the real main and the real Rust module, with a simulated disk and clock.
-import server/scenarios { CommandResult, read_file, run_command, write_file }
+import server/scenarios {
+  HostProcess, read_file, run_command, set_disk_fault, start_command, wait, write_file,
+}
 
 with scenarios
 
@@ -22,11 +24,124 @@ fn with_campaign(scene: fn()) {
   scenarios.run(main, autostart: false, files: [("camp/published.csv", published)], scene)
 }
 
-test "a file is converted once, however often the command runs" {
+// What the command has said since it started watching.
+fn said(command: HostProcess) -> Text { command.stderr().trim_prefix("watching camp\n") }
+
+test "a file is converted once, however often it lands or the command starts" {
   with_campaign(() => {
     write_file("camp/day1.csv", observations)
-    expect run_command(arguments) == CommandResult { stderr: converted }
-    expect run_command(arguments) == CommandResult {}
+    first = start_command(arguments)
+    wait(5s)
+    write_file("camp/day1.csv", observations)
+    wait(5s)
+    first.signal(:term)
+    _ = first.wait_for_exit(1s)
+
+    second = start_command(arguments)
+    wait(5s)
+    expect said(first) == converted and said(second) == "" and second.exit_code() is none
+    expect read_file("camp/results/day1.csv") == expected
+  })
+}
+
+test "a file that arrives in pieces is converted when it's complete" {
+  with_campaign(() => {
+    command = start_command(arguments)
+    wait(1m)
+    for size in 1..=observations.size {
+      write_file("camp/day1.csv", observations.first_bytes(size))
+      wait(1s)
+    }
+
+    wait(5s)
+    expect said(command) == converted and read_file("camp/results/day1.csv") == expected
+  })
+}
+
+test "a file with a mistake is converted when it has been mended" {
+  with_campaign(() => {
+    command = start_command(arguments)
+    write_file("camp/day1.csv", observations.replace("40.25", "40,25"))
+    wait(5s)
+    expect said(command).starts_with(`"day1.csv": not converted: `)
+    expect read_file("camp/results/day1.csv") is none
+
+    write_file("camp/day1.csv", observations)
+    wait(5s)
+    expect read_file("camp/results/day1.csv") == expected
+  })
+}
+
+test "a file that changes later keeps its results, and the crew is told" {
+  with_campaign(() => {
+    command = start_command(arguments)
+    write_file("camp/day1.csv", observations)
+    wait(5s)
+    write_file("camp/day1.csv", "{observations}C,40,-106,300\n")
+    wait(5s)
+    expect said(command).contains(`"day1.csv": its earlier results no longer match`)
+    expect read_file("camp/results/day1.csv") == expected
+  })
+}
+
+test "only CSV files at the top of the folder are observations" {
+  with_campaign(() => {
+    command = start_command(arguments)
+    for name in ["notes.txt", ".day1.csv", "~$day1.csv", "old.csv/day1.csv", "DAY2.CSV"] {
+      write_file("camp/{name}", observations)
+    }
+
+    wait(5s)
+    expect said(command) == converted.replace("day1.csv", "DAY2.CSV")
+  })
+}
+
+test "results that didn't fit on the disk are written when there's room" {
+  with_campaign(() => {
+    write_file("camp/day1.csv", observations)
+    command = start_command(arguments)
+    wait(1s)
+    set_disk_fault(:full)
+    wait(5s)
+    expect said(command).contains("will try again in 60s")
+    expect read_file("camp/results/day1.csv") is none
+
+    set_disk_fault(:ok)
+    wait(2m)
+    expect read_file("camp/results/day1.csv") == expected
+  })
+}
+
+test "of two copies that start together, one does the work" {
+  with_campaign(() => {
+    write_file("camp/day1.csv", observations)
+    copies = [start_command(arguments), start_command(arguments)]
+    wait(5s)
+    expect copies.count(command => said(command) == converted) == 1
+    expect copies.count(command => {
+      command.exit_code() == 1 and said(command).contains("another copy is using this folder")
+    }) == 1
+  })
+}
+
+test "whatever fails, the results are whole, and are written once" {
+  with_campaign(() => {
+    write_file("camp/day1.csv", observations)
+    first = simulate(() => {
+      command = start_command(arguments)
+      wait(5s)
+      command
+    })
+
+    first.signal(:kill)
+    _ = first.wait_for_exit(1s)
+    before = read_file("camp/results/day1.csv")
+    expect before is none or before == expected
+    expect before == expected or not said(first).contains(converted)
+
+    second = start_command(arguments)
+    wait(5s)
+    expect said(second) == if before is none { converted } else { "" }
     expect read_file("camp/results/day1.csv") == expected
   })
 }

@@ -1,16 +1,87 @@
-// Works through a campaign's files, and tells the crew what became of each.
+// Watches the campaign folder, converts each file once it's complete, and tells the crew what
+// became of it.
+import file_watch
 import io
+import system
+import tasks
+import unix
 import ./campaign { Campaign }
 import ./inputs { Mistake }
 import ./results
 
+// Results can only be written once, so a file mustn't be read while it's still arriving. It has to
+// stay the same for this long, even if it has been closed, since some programs reopen it to append.
+const settling_time = 2s
+
+// How long to leave a file that couldn't be read, or whose results couldn't be saved.
+const retry_delay = 1m
+
+// When to look at a file next, and how it looked last time.
+type Waiting { due: MonotonicTime, seen: io.Stat? = none }
+
+type Runner { campaign: read Campaign, waiting: Map<Text, Waiting> = Map() }
+
+// Runs until the folder can't be watched any longer.
 pub fn run(campaign: Campaign) {
-  for name in io.list_names(campaign.folder) { handle(campaign, name) }
+  // The watch begins before the first listing, so that no file can arrive unseen between the two.
+  var watch = file_watch.watch_tree_filtered(campaign.folder, [], is_subfolder)
+  var runner = Runner { campaign }
+  runner.notice_all()
+  Log.line("watching {campaign.folder.display()}")
+
+  while not tasks.is_canceled() {
+    runner.visit_due_files()
+    changes = tasks.limit_waits(runner.idle_time(), () => watch.next_skipping(is_subfolder))
+    for change in changes else [] { runner.handle_change(change) }
+  }
 }
 
-fn handle(campaign: Campaign, name: Str) {
-  if not campaign.has_observation_file(name) { return }
-  outcome = campaign.process(name) catch Mistake(mistake) {
+fn is_subfolder(_path: [u8], is_folder: Bool) -> Bool { is_folder }
+
+fn Runner.notice(edit self, name: Str) { @waiting[name] = Waiting { due: Clock.monotonic() } }
+
+fn Runner.notice_all(edit self) {
+  for name in io.list_names(@campaign.folder) { @notice(name) }
+}
+
+fn Runner.handle_change(edit self, change: unix.Change) {
+  match change.kind {
+    :created | :written | :closed_after_write | :metadata_changed | :moved_here =>
+      @notice(system.decode_file_name(change.name))
+    :removed | :moved_away | :unreadable => {}
+    :events_lost => @notice_all()
+    :watch_ended => fail io.error(@campaign.folder, :missing)
+  }
+}
+
+// Returns the time until the next file is due. It's never zero, or the watch wouldn't be read.
+fn Runner.idle_time(self) -> Duration {
+  next = @waiting.map((_, waiting) => waiting.due).min() else return forever
+  max(next - Clock.monotonic(), 1ms)
+}
+
+fn Runner.visit_due_files(edit self) {
+  now = Clock.monotonic()
+  due = @waiting.entry_list().filter(entry => entry.value.due <= now)
+  @waiting.retain((_, waiting) => waiting.due > now)
+  for MapEntry { key: name, value: waiting } in due {
+    @visit(name, waiting.seen) catch io.Error(e) {
+      Log.line("{name}: will try again in {retry_delay}: {e}")
+      @waiting[name] = Waiting { due: Clock.monotonic() + retry_delay }
+    }
+  }
+}
+
+fn Runner.visit(edit self, name: Str, seen: io.Stat?) {
+  stat = @campaign.stat_observation_file(name) else return
+
+  // Where the system can't say whether the file is open, the settling time has to do.
+  if stat != seen or io.is_open_for_writing(@campaign.file(name)) == true {
+    @waiting[name] = Waiting { due: Clock.monotonic() + settling_time, seen: stat }
+    return
+  }
+
+  outcome = @campaign.process(name) catch Mistake(mistake) {
     Log.line("{name}: not converted: {mistake}")
     return
   }
@@ -18,6 +89,7 @@ fn handle(campaign: Campaign, name: Str) {
   match outcome {
     :written(rows) => Log.line("{name}: converted: {results.summary(rows)}")
     :already_written => {}
-    :outdated => Log.line("{name}: its earlier results no longer match, and were left as they are")
+    :outdated =>
+      Log.line("{name}: its earlier results no longer match. To convert it again, rename it")
   }
 }
