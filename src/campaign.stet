@@ -2,7 +2,8 @@
 // results/ under the same name. A results file appears whole or not at all, and is itself the
 // record that the work was done, so no crash can leave the two out of step.
 import io
-import ./inputs
+import tasks
+import ./inputs { Observation }
 import ./results { Reference, Row }
 
 pub data Campaign { folder: Path, published_file: Path, reference: Reference }
@@ -12,6 +13,12 @@ pub type Outcome =
   | already_written
   // There are earlier results, which aren't what the file converts to now.
   | outdated
+
+// The grid module failed at every attempt to convert this file, as it does if it can't reload.
+pub data GridLost { name: Text }
+
+const max_attempts = 5
+const restart_pause = 1s
 
 // Programs give a file a hidden name while they save it, and Excel marks an open file with ~$.
 fn is_observation_name(name: Str) -> Bool {
@@ -34,7 +41,7 @@ pub fn Campaign.process(self, name: Str) -> Outcome {
   claim if succeeds { (result is :written(_)) == (io.save_new returned _) }
 
   observations = inputs.read_observations(io.read(@file(name)))
-  rows = @reference.convert(observations)
+  rows = @convert_through_restarts(name, observations)
   text = results.to_csv(rows)
 
   results_file: Path = "{@folder}/results/{name}"
@@ -45,4 +52,17 @@ pub fn Campaign.process(self, name: Str) -> Outcome {
   io.make_folders("{@folder}/results")
   io.save_new(results_file, text)
   :written(rows)
+}
+
+// An attempt writes nothing, so one that a crash of the grid module cuts short can just start over.
+fn Campaign.convert_through_restarts(self, name: Str, observations: [Observation]) -> List<Row> {
+  for attempt in 1..=max_attempts {
+    if attempt > 1 { _ = tasks.sleep(restart_pause) }
+    return tasks.isolated(() => @reference.convert(observations)) catch stop {
+      Log.line("{name}: attempt {attempt} of {max_attempts} was stopped: {stop}")
+      continue
+    }
+  }
+
+  fail GridLost { name }
 }

@@ -1,5 +1,6 @@
 // The geoid's separation from the ellipsoid at any position that the grid covers.
 import grants
+import reopen
 import ./cells { Bounds }
 import ./grid { Grid, Grids }
 import ./units { Degrees, Longitude, Position, Separation }
@@ -8,8 +9,10 @@ const full_turn: Degrees = 360
 
 pub type Geoid { grid: Grid, pub readonly edges: Bounds }
 
+// If the Rust module crashes, the call in progress panics, and the next one reloads the file.
 pub fn Geoid.load(file: grants.Readable) -> Geoid {
-  loaded = Grid.load(file)
+  checksum = Grids.checksum(file)
+  loaded = reopen.after_crash(() => Grid.load(file, checksum))
   edges = loaded.edges()
   Geoid { grid: loaded, edges }
 }

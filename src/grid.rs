@@ -7,6 +7,7 @@
 // stet writes this module, which has the types of grid.stet.
 mod stet;
 use std::error::Error;
+use std::hash::{DefaultHasher, Hasher};
 use stet::*;
 
 // These are the scales and ranges of the types in units.stet.
@@ -16,6 +17,17 @@ const MAX_LATITUDE: f64 = 90.0;
 const MAX_LONGITUDE: f64 = 360.0;
 const MAX_SEPARATION: f64 = 200.0;
 
+pub fn checksum(file: &str) -> Result<u64, Box<dyn Error>> {
+    Ok(hash(&std::fs::read_to_string(file)?))
+}
+
+/// This is the same in every process of one build, which is all that a reload needs.
+fn hash(text: &str) -> u64 {
+    let mut hasher = DefaultHasher::new();
+    hasher.write(text.as_bytes());
+    hasher.finish()
+}
+
 pub struct Grid {
     latitudes: Axis,
     longitudes: Axis,
@@ -24,8 +36,13 @@ pub struct Grid {
 }
 
 impl Grid {
-    pub fn load(file: &str) -> Result<Grid, Box<dyn Error>> {
-        Ok(Grid::parse(&std::fs::read_to_string(file)?)?)
+    pub fn load(file: &str, checksum: u64) -> Result<Grid, Box<dyn Error>> {
+        let text = std::fs::read_to_string(file)?;
+        if hash(&text) != checksum {
+            return Err("the grid file has changed since the command started".into());
+        }
+
+        Ok(Grid::parse(&text)?)
     }
 
     pub fn edges(&self) -> Bounds {

@@ -9,7 +9,11 @@ import ./units { Position }
 pub foreign type Grid
 
 pub port Grids {
-  Grid.load(file: grants.Readable) -> Grid fails glue.LibraryError
+  checksum(file: grants.Readable) readonly -> u64 fails glue.LibraryError
+
+  // Fails unless the file still has this checksum. A reload after a crash repeats the call with the
+  // same arguments, so it can't bring in another grid halfway through the work.
+  Grid.load(file: grants.Readable, checksum: u64) -> Grid fails glue.LibraryError
 
   // Where the outermost nodes are.
   Grid.edges(self) readonly -> Bounds

@@ -1,7 +1,8 @@
 // These tests call the real Rust module.
 import ./units { Degrees, Latitude, Longitude }
 
-fn sample() -> Grid { Grid.load(grants.readable("testdata/geoid.asc")) }
+fn load(file: grants.Readable) -> Grid { Grid.load(file, Grids.checksum(file)) }
+fn sample() -> Grid { load(grants.readable("testdata/geoid.asc")) }
 
 fn Grid.cell_at(self, latitude: Latitude, longitude: Longitude) -> Cell? {
   @cell_around(Position { latitude, longitude }, @edges())
@@ -32,7 +33,7 @@ test "a point just beyond an edge gets no cell" {
 }
 
 test "a spacing of one minute ends on the node that it should" {
-  grid = Grid.load(grants.readable("testdata/minutes.asc"))
+  grid = load(grants.readable("testdata/minutes.asc"))
   expect grid.edges() == Bounds { south: 24, north: 24.016666667, west: -0.1, east: 0 }
   expect grid.cell_at(24, 0)?.north_east == 14.0001
 }
@@ -51,6 +52,12 @@ table Damaged | file: Str        | message: Str {
 
 test "a damaged grid is refused, with the reason" {
   damaged = each(Damaged.all)
-  expect Grid.load(grants.readable("testdata/damaged/{damaged.file}")) fails e
+  expect load(grants.readable("testdata/damaged/{damaged.file}")) fails e
     and e.message.starts_with(damaged.message)
+}
+
+test "a grid isn't loaded under another's checksum" {
+  checksum = Grids.checksum(grants.readable("testdata/minutes.asc"))
+  expect Grid.load(grants.readable("testdata/geoid.asc"), checksum) fails e
+    and e.message.contains("has changed")
 }

@@ -4,7 +4,7 @@
 import cli
 import grants
 import io
-import ./campaign { Campaign }
+import ./campaign { Campaign, GridLost }
 import ./geoid { Geoid }
 import ./inputs { Mistake }
 import ./results { Reference }
@@ -48,7 +48,10 @@ fn run(options: Options) -> u8 {
 
   reference = Reference { geoid, published, tolerance: options.tolerance }
   campaign = Campaign { folder, published_file, reference }
-  runner.run(campaign)
+  runner.run(campaign) catch GridLost(lost) {
+    return io.report(1, "heights: the grid module keeps failing, so {lost.name} isn't converted")
+  }
+
   0
 }
 

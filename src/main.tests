@@ -1,4 +1,6 @@
 // These tests run the real main and the real Rust module, with a simulated disk and clock.
+import sim
+import ./grid { Grids }
 import server/scenarios {
   HostProcess, read_file, run_command, set_disk_fault, start_command, wait, write_file,
 }
@@ -142,6 +144,38 @@ test "whatever fails, the results are whole, and are written once" {
     second = start_command(arguments)
     wait(5s)
     expect said(second) == if before is none { converted } else { "" }
+    expect read_file("camp/results/day1.csv") == expected
+  })
+}
+
+// A fake can't kill the Rust module, which test/run.sh does. But a wrong answer from it ends the
+// call in the same way, with a panic.
+fn fail_calls(count: Int) {
+  sim.allow_panics(count)
+  for _ in 0..count { Grids.cell_around.answer_next(none) }
+}
+
+test "a file whose conversion is cut short is converted again, and written once" {
+  with_campaign(() => {
+    command = start_command(arguments)
+    failures = each(1, 4)
+    fail_calls(failures)
+    write_file("camp/day1.csv", observations)
+    wait(1m)
+    expect said(command).count("was stopped") == failures and said(command).count(converted) == 1
+    expect read_file("camp/results/day1.csv") == expected
+  })
+}
+
+test "a grid module that keeps failing ends the command, and leaves the file for the next run" {
+  with_campaign(() => {
+    write_file("camp/day1.csv", observations)
+    fail_calls(5)
+    expect_refusal(arguments, 1, "the grid module keeps failing")
+    expect read_file("camp/results/day1.csv") is none
+
+    _ = start_command(arguments)
+    wait(5s)
     expect read_file("camp/results/day1.csv") == expected
   })
 }

@@ -21,7 +21,7 @@ type Waiting { due: MonotonicTime, seen: io.Stat? = none }
 
 type Runner { campaign: read Campaign, waiting: Map<Text, Waiting> = Map() }
 
-// Runs until the folder can't be watched any longer.
+// Runs until the folder can't be watched any longer, or the grid is lost.
 pub fn run(campaign: Campaign) {
   // The watch begins before the first listing, so that no file can arrive unseen between the two.
   var watch = file_watch.watch_tree_filtered(campaign.folder, [], is_subfolder)

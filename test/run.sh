@@ -60,5 +60,46 @@ observations | tail -c 3 >&3
 exec 3>&-
 expect_converted open.csv
 
+# The program has a child that starts the grid module's process, and starts it again after a crash.
+grid_module() { pgrep -P "$(pgrep -P $heights)"; }
+
+# The module dies between two files.
+kill -KILL "$(grid_module)"
+observations > camp/after.csv
+expect_converted after.csv
+
+# The module dies during a call. A pipe in the grid's place holds it there, as it reloads. The
+# runtime may repeat such a call by itself, so it can take a second kill to stop the attempt.
+kill_while_reloading() {
+  if grep -q 'during.csv.*attempt 1 of 5 was stopped' log; then return; fi
+  module=$(grid_module) || return 1
+  if ls -l "/proc/$module/fd" 2> /dev/null | grep -q geoid.asc; then kill -KILL "$module"; fi
+  return 1
+}
+
+mv geoid.asc original.asc
+mkfifo geoid.asc
+exec 4<> geoid.asc
+kill -KILL "$(grid_module)"
+observations > camp/during.csv
+wait_for kill_while_reloading
+cp original.asc restored.asc
+mv restored.asc geoid.asc
+exec 4>&-
+expect_converted during.csv
+
+# A reload never brings in another grid. The file waits for the next run.
+sed s/-16/-15/ original.asc > geoid.asc
+kill -KILL "$(grid_module)"
+observations > camp/later.csv
+expect_stop 'the grid module keeps failing'
+grep -q 'the grid file has changed' log
+test ! -e camp/results/later.csv
+
+cp original.asc geoid.asc
+start
+expect_converted later.csv
+test "$(grep -c converted log)" = 1
+
 mv camp elsewhere
 expect_stop 'no such file or folder'
