@@ -2,7 +2,7 @@
 
 ## Open questions
 - **Is a point exactly on the grid's edge converted?** It is, since the cell just inside the edge holds it and needs no node beyond. A billionth of a degree further out, it's refused.
-- **What if an observation file changes after its results were written?** "Exactly once" wins. The results stay as they are, and the command says that they no longer match. To convert the file again, give it a new name, or remove its results.
+- **What if an observation file changes after its results were written?** "Exactly once" wins. The results stay as they are, and the command says that they no longer match. To convert the file again, give it a new name. A run with another grid, tolerance or published heights treats the earlier results that differ in the same way.
 - **Which file formats?** The spec names none. The grid is in the ASCII format that the US National Geodetic Survey (NGS) publishes, and the other files are CSV.
 
 ## Rules that must always hold
@@ -12,3 +12,18 @@
 4. A height is the ellipsoidal height minus the separation, and a difference is that height minus the published one, exactly, to the tenth of a millimetre.
 5. A benchmark is flagged when its difference exceeds the tolerance, in either direction, and only then.
 6. All the heights of a run come from the grid that it started with.
+
+## Other rules
+- A difference that equals the tolerance isn't flagged.
+- A separation that falls halfway between two tenths of a millimetre is rounded up. A number in a file is rounded as it's read, to 4 places for a length and 9 for an angle. The tolerance can have at most 4.
+- Heights are from -100,000 to 100,000 m, and longitudes from -360 to 360. A point and the grid needn't name a meridian the same way.
+- A grid is refused if it has a separation beyond 200 m either way, such as -999 for no data, or doesn't end with a line break.
+- A grid doesn't wrap around. A global one has to repeat its first column at the end, or points in that last gap are refused.
+- CSV is UTF-8, with commas. Columns are found by name, in any order or case, and other columns, blank rows and spaces around a value are ignored.
+- Benchmark names have to match exactly, including case. A benchmark may be observed many times, but published only once.
+- The published heights are read once, at the start. Their file may be in the campaign folder.
+- Subfolders, and names that begin with `.` or `~$`, are ignored. A file with no observations gets no results.
+- A file that can't be read, or whose results can't be saved, is tried again every minute.
+- Results that were removed are written again at the next start, or when their observation file next changes.
+- Files that another machine writes into a network folder may not be noticed until the next start.
+- Messages go to standard error. The exit code is 2 for a wrong command line. It's 1 if the grid or the published heights can't be read, another copy is using the folder, the folder goes away, or the grid module fails five attempts at one file.
