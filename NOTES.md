@@ -23,7 +23,7 @@
 - Benchmark names have to match exactly, including case. A benchmark may be observed many times, but published only once.
 - The published heights are read once, at the start. Their file may be in the campaign folder.
 - Subfolders, and names that begin with `.` or `~$`, are ignored. A file with no observations gets no results.
-- A file that can't be read, or whose results can't be saved, is tried again every minute.
+- A file that can't be read, or whose results can't be saved, is tried again every minute. That includes a symbolic link that leads out of the campaign folder, which is never followed.
 - Results that were removed are written again at the next start, or when their observation file next changes.
 - Files that another machine writes into a network folder may not be noticed until the next start.
 - Messages go to standard error. The exit code is 2 for a wrong command line. It's 1 if the grid or the published heights can't be read, another copy is using the folder, the folder goes away, or the grid module fails five attempts at one file.

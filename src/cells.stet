@@ -53,6 +53,7 @@ pub fn Cell.interpolate(self, point: Position) -> Separation {
   proved require @bounds.holds(point)
   claim @smallest() <= result <= @largest()
   claim @is_bilinear(point, result)
+  claim never panics
 
   to_south = i128((point.latitude - @bounds.south).units)
   to_north = i128((@bounds.north - point.latitude).units)
@@ -68,8 +69,14 @@ pub fn Cell.interpolate(self, point: Position) -> Separation {
 
   spec low = @smallest().units
   spec high = @largest().units
+
+  // Each side's blend stays between the corners,
   proof blend_is_between(low, high, to_east, @south_west.units, to_west, @south_east.units)
+
+  // on the north as on the south,
   proof blend_is_between(low, high, to_east, @north_west.units, to_west, @north_east.units)
+
+  // and so does the blend of the two, even once it's rounded.
   proof blend_is_between(low * width, high * width, to_north, along_south, to_south, along_north)
   proof rounding_stays_between(low, high, weighted_sum, area)
   Metres.units(Int((2 * weighted_sum + area).floor_div(2 * area)))
