@@ -91,6 +91,10 @@ pub fn Reference.convert(self, observations: [Observation]) -> List<Row> {
       and (row.leveled_height is not none) == @geoid.covers(observations[at].position)
   }
 
+  claim every at, row in result {
+    if row.separation is some(separation) { @geoid.gave(observations[at].position, separation) }
+  }
+
   var rows = List<Row>()
   for observation in observations {
     separation = @geoid.separation_at(observation.position)
