@@ -26,6 +26,7 @@ fn is_observation_name(name: Str) -> Bool {
 }
 
 pub fn Campaign.file(self, name: Str) -> Path { "{@folder}/{name}" }
+fn Campaign.results_file(self, name: Str) -> Path { "{@folder}/results/{name}" }
 
 // Returns none unless there's an observation file of that name. The crew may keep the published
 // heights in the campaign folder too.
@@ -35,16 +36,37 @@ pub fn Campaign.stat_observation_file(self, name: Str) -> io.Stat? {
   if stat.kind is :file and not io.is_same_file(@file(name), @published_file) { stat } else { none }
 }
 
+// Whether the text has the rows that this campaign's reference gave for a file's observations.
+spec fn Campaign.converted(self, contents: [u8], text: [u8]) -> Bool {
+  any Reference.convert(reference, observations) returned rows {
+    identical(reference, @reference)
+      and inputs.read_observations(contents) returned observations
+      and any results.to_csv(printed) returned csv { printed == rows and csv.bytes == text }
+  }
+}
+
 // Converts an observation file and writes its results, unless it has some already.
 pub fn Campaign.process(self, name: Str) -> Outcome {
   claim io.save_new.calls.size <= 1
   claim if succeeds { (result is :written(_)) == (io.save_new returned _) }
 
+  // A file is only passed over if something already has its results' name.
+  claim if succeeds and result is not :written(_) {
+    any io.exists(path) returned true { path == @results_file(name) }
+  }
+
+  // What's saved is the conversion of that file, and it goes under the same name.
+  claim before io.save_new(path, text, _) {
+    path == @results_file(name) and any io.read(from, _) returned contents {
+      from == @file(name) and @converted(contents, text)
+    }
+  }
+
   observations = inputs.read_observations(io.read(@file(name)))
   rows = @convert_through_restarts(name, observations)
   text = results.to_csv(rows)
 
-  results_file: Path = "{@folder}/results/{name}"
+  results_file = @results_file(name)
   if io.exists(results_file) {
     return if io.read(results_file) == text.bytes { :already_written } else { :outdated }
   }

@@ -12,6 +12,11 @@ pub type Geoid { grid: Grid, pub readonly edges: Bounds }
 
 // If the Rust module crashes, the call in progress panics, and the next one reloads the file.
 pub fn Geoid.load(file: grants.Readable) -> Geoid {
+  // The edges, which decide what's refused, are the ones that the Rust module reported.
+  claim if succeeds {
+    any Grids.edges(_) returned edges { edges == result.edges }
+  }
+
   checksum = Grids.checksum(file)
   loaded = reopen.after_crash(() => Grid.load(file, checksum))
   edges = loaded.edges()

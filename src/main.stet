@@ -6,13 +6,44 @@ import grants
 import io
 import ./campaign { Campaign, GridLost }
 import ./geoid { Geoid }
+import ./grid { Grids }
 import ./inputs { Mistake }
 import ./results { Reference }
 import ./runner
-import ./units { Tolerance }
+import ./units { Height, Tolerance }
 
 // `save_new` only writes a whole file under a free name, so nothing is ever replaced or removed.
 claim never uses files except [files.read, io.lock, io.make_folders, io.save_new]
+
+// Nothing is saved but results, which `Campaign.process` has its own claims about.
+claim never uses io.save_new except [Campaign.process]
+
+// There's no other way to load a grid than the one call in `run`.
+claim never uses Grids.load except [Geoid.load]
+
+// Every file is converted with the tolerance, the published heights and the grid that the command
+// line names.
+claim before Reference.convert(reference, _) {
+  any cli.read<Options>(_, _, _, _, _) returned options {
+    reference.tolerance == options.tolerance
+      and was_read(reference.published, options.published)
+      and was_loaded(reference.geoid, options.grid)
+  }
+}
+
+spec fn was_read(published: Map<Text, Height>, file: cli.File) -> Bool {
+  any io.read(path, _) returned contents {
+    path == file.path() and any inputs.read_published(parsed) returned heights {
+      parsed == contents and identical(heights, published)
+    }
+  }
+}
+
+spec fn was_loaded(geoid: Geoid, file: cli.File) -> Bool {
+  any Geoid.load(grant) returned loaded {
+    identical(grant, grants.readable(file.path())) and identical(loaded, geoid)
+  }
+}
 
 // Converts satellite heights to leveled heights, for each file that lands in a campaign folder.
 data Options {
@@ -30,6 +61,9 @@ Options is cli.Cli {
 }
 
 fn run(options: Options) -> u8 {
+  // A run never changes to another grid, or to other published heights.
+  claim Geoid.load.calls.size <= 1 and inputs.read_published.calls.size <= 1
+
   folder = options.campaign.path()
 
   // A second copy might have another grid or tolerance, and the results would be a mix.

@@ -1,6 +1,5 @@
 // These tests run the real main and the real Rust module, with a simulated disk and clock.
 import sim
-import ./grid { Grids }
 import server/scenarios {
   HostProcess, read_file, run_command, set_disk_fault, start_command, wait, write_file,
 }
@@ -43,6 +42,38 @@ test "a file is converted once, however often it lands or the command starts" {
     wait(5s)
     expect said(first) == converted and said(second) == "" and second.exit_code() is none
     expect read_file("camp/results/day1.csv") == expected
+  })
+}
+
+// A differs from its published height by 0.01, and B by 0.075.
+table Run   | tolerance: Str         | statuses: Str {
+  strictest | "0"                    | "exceeds_tolerance exceeds_tolerance"
+  below_a   | "0.0099"               | "exceeds_tolerance exceeds_tolerance"
+  at_a      | "0.01"                 | "ok exceeds_tolerance"
+  below_b   | "0.0749"               | "ok exceeds_tolerance"
+  at_b      | "0.075"                | "ok ok"
+  loosest   | "922337203685477.5807" | "ok ok"
+}
+
+test "the tolerance is the one on the command line" {
+  with_campaign(() => {
+    case = each(Run.all)
+    write_file("camp/day1.csv", observations)
+    _ = start_command(arguments.replace("0.02", case.tolerance))
+    wait(5s)
+    rows = (read_file("camp/results/day1.csv") else panic("there are no results")).lines()
+    expect rows[1..].filter_map(row => row.split(',').last()).join(" ") == case.statuses
+  })
+}
+
+test "the published heights are read once, at the start" {
+  with_campaign(() => {
+    command = start_command(arguments)
+    wait(5s)
+    write_file("camp/published.csv", "benchmark,height\nA,1\nB,2\n")
+    write_file("camp/day1.csv", observations)
+    wait(5s)
+    expect said(command) == converted and read_file("camp/results/day1.csv") == expected
   })
 }
 
@@ -184,6 +215,7 @@ test "a command that can't start says why" {
   with_campaign(() => {
     write_file("camp/day1.csv", observations)
     expect_refusal(arguments.replace("0.02", "-0.02"), 2, "can't be negative")
+    expect_refusal(arguments.replace("0.02", "0.02001"), 2, "--tolerance")
     expect_refusal(arguments.replace("geoid.asc", "damaged/nan.asc"), 1, "line 2: a separation")
     expect_refusal(arguments.replace("published.csv", "absent.csv"), 1, "no such file")
     expect_refusal(arguments.replace("published.csv", "day1.csv"), 1, "it has no height column")
