@@ -38,16 +38,22 @@ test "a spacing of one minute ends on the node that it should" {
   expect grid.cell_at(24, 0)?.north_east == 14.0001
 }
 
-table Damaged | file: Str        | message: Str {
-  cut         | "cut.asc"        | "it doesn't end with a line break"
-  header      | "header.asc"     | "line 1 should be"
-  no_data     | "no-data.asc"    | "line 3: a separation should be"
-  nan         | "nan.asc"        | "line 2: a separation should be"
-  one_row     | "one-row.asc"    | "a grid needs at least two rows"
-  extra       | "extra.asc"      | "it has 5 separations for 2 by 2 nodes"
-  huge        | "huge.asc"       | "it has 0 separations"
-  past_pole   | "past-pole.asc"  | "its latitudes should rise"
-  no_spacing  | "no-spacing.asc" | "its longitudes should rise"
+table Damaged | file: Str             | message: Str {
+  cut         | "cut.asc"             | "it doesn't end with a line break"
+  header      | "header.asc"          | "line 1 should be"
+  no_data     | "no-data.asc"         | "line 3: a separation should be"
+  nan         | "nan.asc"             | "line 2: a separation should be"
+  one_row     | "one-row.asc"         | "a grid needs at least two rows"
+  extra       | "extra.asc"           | "it has 5 separations for 2 by 2 nodes"
+  huge        | "huge.asc"            | "it has 0 separations"
+  past_pole   | "past-pole.asc"       | "its latitudes should rise"
+  no_spacing  | "no-spacing.asc"      | "its longitudes should rise"
+  one_column  | "one-column.asc"      | "a grid needs at least two rows and two columns"
+  other_kind  | "other-kind.asc"      | "line 1 should be"
+  too_high    | "too-high.asc"        | "line 3: a separation should be"
+  north_first | "north-first.asc"     | "its latitudes should rise"
+  past_south  | "past-south-pole.asc" | "its latitudes should rise"
+  past_360    | "past-360.asc"        | "its longitudes should rise"
 }
 
 test "a damaged grid is refused, with the reason" {

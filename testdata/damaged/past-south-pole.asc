@@ -1,0 +1,2 @@
+-90.5 0 1 1 2 2 1
+1 2 3 4
