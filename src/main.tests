@@ -1,7 +1,8 @@
 // These tests run the real main and the real Rust module, with a simulated disk and clock.
 import sim
+import unix { Watch }
 import server/scenarios {
-  HostProcess, read_file, run_command, set_disk_fault, start_command, wait, write_file,
+  HostProcess, main_host, read_file, run_command, set_disk_fault, start_command, wait, write_file,
 }
 
 with scenarios
@@ -80,12 +81,78 @@ test "the published heights are read once, at the start" {
 test "a file that arrives in pieces is converted when it's complete" {
   with_campaign(() => {
     command = start_command(arguments)
+    pause = each(1s, 1.99s)
     wait(1m)
     for size in 1..=observations.size {
       write_file("camp/day1.csv", observations.first_bytes(size))
-      wait(1s)
+      wait(pause)
     }
 
+    wait(5s)
+    expect said(command) == converted and read_file("camp/results/day1.csv") == expected
+  })
+}
+
+// The results are written after this long. Starting and saving take about 20 simulated ms more.
+fn expect_results_in(time: Duration) {
+  wait(time)
+  expect read_file("camp/results/day1.csv") is none
+  wait(50ms)
+  expect read_file("camp/results/day1.csv") == expected
+}
+
+test "a file is converted two seconds after its last change" {
+  with_campaign(() => {
+    write_file("camp/day1.csv", observations)
+    _ = start_command(arguments)
+    if each(false, true) {
+      wait(1.5s)
+      write_file("camp/day1.csv", observations)
+    }
+
+    expect_results_in(2s)
+  })
+}
+
+test "a file that keeps changing doesn't hold up another" {
+  with_campaign(() => {
+    _ = start_command(arguments)
+    write_file("camp/day1.csv", observations)
+    for _ in 0..3 {
+      write_file("camp/day2.csv", observations)
+      wait(500ms)
+    }
+
+    expect_results_in(500ms)
+    expect read_file("camp/results/day2.csv") is none
+  })
+}
+
+// The watch isn't told of this, as when another machine writes into a network folder.
+fn write_unseen(path: Str, contents: Str) {
+  main_host().edit_disk(disk => { disk.files[path] = copy contents.bytes })
+}
+
+test "a file that grows without the watch being told is left until it has settled" {
+  with_campaign(() => {
+    write_file("camp/day1.csv", observations.trim_suffix("0\n"))
+    _ = start_command(arguments)
+    wait(1s)
+    write_unseen("camp/day1.csv", observations)
+    expect_results_in(3s)
+  })
+}
+
+test "a file that lands while the watch is losing events is converted" {
+  with_campaign(() => {
+    command = start_command(arguments)
+    wait(5s)
+    write_unseen("camp/day1.csv", observations)
+    wait(5s)
+    expect said(command) == ""
+
+    Watch.read.answer_next(:ok([unix.Change { id: -1, kind: :events_lost }]))
+    write_file("camp/notes.txt", "This ends the read that's under way.")
     wait(5s)
     expect said(command) == converted and read_file("camp/results/day1.csv") == expected
   })
