@@ -2,7 +2,8 @@
 import sim
 import unix { Watch }
 import server/scenarios {
-  HostProcess, main_host, read_file, run_command, set_disk_fault, start_command, wait, write_file,
+  HostProcess, main_host, read_file, remove_file, run_command, set_disk_fault, start_command, wait,
+  write_file,
 }
 
 with scenarios
@@ -181,6 +182,43 @@ test "a file that changes later keeps its results, and the crew is told" {
     wait(5s)
     expect said(command).contains(`"day1.csv": its earlier results no longer match`)
     expect read_file("camp/results/day1.csv") == expected
+  })
+}
+
+test "removed results are written again at the next start, or when their file next changes" {
+  with_campaign(() => {
+    write_file("camp/day1.csv", observations)
+    first = start_command(arguments)
+    wait(5s)
+    remove_file("camp/results/day1.csv")
+    if each(false, true) { remove_file("camp/results") }
+    wait(5m)
+    expect read_file("camp/results/day1.csv") is none
+
+    if each(false, true) {
+      first.signal(:term)
+      _ = first.wait_for_exit(1s)
+      _ = start_command(arguments)
+    } else {
+      write_file("camp/day1.csv", observations)
+    }
+
+    expect_results_in(2s)
+  })
+}
+
+test "a file that can't be read is tried again every minute, and holds up no other" {
+  with_campaign(() => {
+    write_file("camp/day1.csv", observations)
+    write_file("camp/day2.csv", observations)
+    main_host().edit_disk(disk => { disk.denied = ["camp/day1.csv"] })
+    command = start_command(arguments)
+    wait(2m + 30s)
+    expect said(command).count(`"day1.csv": will try again in 60s`) == 3
+    expect read_file("camp/results/day2.csv") == expected
+
+    main_host().edit_disk(disk => { disk.denied = [] })
+    expect_results_in(30s + 2s)
   })
 }
 
