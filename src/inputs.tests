@@ -19,10 +19,43 @@ test "columns are found by name, whatever else a spreadsheet adds" {
 
 test "a benchmark may be observed more than once" {
   expect read_observations("{header}A,40,-105,1\nA,40,-105,2").size == 2
+  expect read_observations("{header}A,40,-105,1\nA,40,-105,1").size == 2
+}
+
+// Each position and height has its own benchmark, so a row that's lost, repeated or moved shows.
+test "observations read back as they were written" (points: List<(Position, Height)>) {
+  var written = List<Observation>(), text = "ellipsoidal_height,longitude,benchmark,latitude\n"
+  for index, (position, height) in points {
+    benchmark = "bm {points.size - index}"
+    written.push(Observation { benchmark, position, ellipsoidal_height: height })
+    text.add("{height},{position.longitude},{benchmark},{position.latitude}\n")
+  }
+
+  if points.is_empty() {
+    expect mistake_of(text) == "it has no observations"
+  } else {
+    expect read_observations(text) == written
+  }
+}
+
+test "published heights read back as they were written" (heights: List<Height>) {
+  var written = Map<Text, Height>(), text = "height,benchmark\n"
+  for index, height in heights {
+    written["bm {index}"] = height
+    text.add("{height},bm {index}\n")
+  }
+
+  expect read_published(text) == written
+}
+
+test "benchmarks whose names differ at all are different benchmarks" {
+  heights = read_published("benchmark,height\nA1,1\na1,2\nA 1,3\nA01,4\n")
+  expect heights.keys() == ["A1", "a1", "A 1", "A01"]
 }
 
 test "a mistake is reported with its line" {
   good = "{header}A,40,-105,1\n"
+  expect mistake_of("{good}B,,,") == "line 3: latitude should be from -90 to 90 degrees"
   expect mistake_of("{good} ,40,-105,1") == "line 3: the benchmark has no name"
   expect mistake_of("{good}B,-105,40,1") == "line 3: latitude should be from -90 to 90 degrees"
   expect mistake_of("{good}B,40,105W,1") == "line 3: longitude should be from -360 to 360 degrees"
@@ -42,6 +75,7 @@ test "each benchmark has one published height" {
   expect read_published("benchmark,height\nA,1.5\nB,-2\n").get("B") == -2
   expect read_published("benchmark,height\nA,1.5\nA ,2\n") fails e
     and "{e}" == `line 3: "A" is listed twice`
+  expect read_published("benchmark,height\nA,1.5\nA,1.5\n") fails Mistake { .. }
 }
 
 test "a damaged file is read or refused, and never panics" (position: u16, new_byte: u8?) {

@@ -36,6 +36,36 @@ test "a results file has every kind of row" {
   expect "{summary(rows[..3])}" == "1 ok, 1 over tolerance, 1 unpublished, 0 outside the grid"
 }
 
+type Few = Int where 0 <= it <= 5
+
+test "the summary counts each row once, under its own status" (
+  ok: Few,
+  too_high: Few,
+  too_low: Few,
+  unpublished: Few,
+  outside_published: Few,
+  outside_unpublished: Few,
+) {
+  observation = observed("A", 100)
+  rows = List.filled(ok, compare(observation, -16, 116, 0.02))
+    + List.filled(too_high, compare(observation, -16, 115, 0.02))
+    + List.filled(too_low, compare(observation, -16, 117, 0.02))
+    + List.filled(unpublished, compare(observation, -16, none, 0.02))
+    + List.filled(outside_published, compare(observation, none, 116, 0.02))
+    + List.filled(outside_unpublished, compare(observation, none, none, 0.02))
+  expect "{summary(rows)}"
+    == "{ok} ok, {too_high + too_low} over tolerance, "
+      + "{unpublished} unpublished, {outside_published + outside_unpublished} outside the grid"
+}
+
+test "a benchmark's name reads back from the results, whatever is in it" (name: Text) {
+  for benchmark in [name, "=A1", "K \"1\", reset", "two\r\nlines", "Å-7"] {
+    row = compare(observed(benchmark, 100), -16, 116, 0.02)
+    expect csv.rows(to_csv([row, row]), ',').map(cells => cells[0][..])
+      == ["benchmark", benchmark, benchmark]
+  }
+}
+
 test "a row reads back from its file exactly" (
   observation: Observation,
   separation: Separation?,
