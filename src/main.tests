@@ -250,6 +250,19 @@ test "results that didn't fit on the disk are written when there's room" {
   })
 }
 
+test "a folder that can't be reached for a while hasn't gone away" {
+  with_campaign(() => {
+    command = start_command(arguments)
+    wait(1s)
+    main_host().edit_disk(disk => { disk.denied = ["camp"] })
+    wait(1m)
+    main_host().edit_disk(disk => { disk.denied = [] })
+    write_file("camp/day1.csv", observations)
+    expect_results_in(2s)
+    expect command.exit_code() is none
+  })
+}
+
 test "of two copies that start together, one does the work" {
   with_campaign(() => {
     write_file("camp/day1.csv", observations)

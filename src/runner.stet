@@ -16,6 +16,10 @@ const settling_time = 2s
 // How long to leave a file that couldn't be read, or whose results couldn't be saved.
 const retry_delay = 1m
 
+// The watch isn't told of every way that the folder can go, such as `rmdir` while it's locked, or a
+// move of the folder above it. So the runner also looks for itself, at least this often.
+const folder_check_interval = 5s
+
 // When to look at a file next, and how it looked last time.
 type Waiting { due: MonotonicTime, seen: io.Stat? = none }
 
@@ -23,6 +27,8 @@ type Runner { campaign: read Campaign, waiting: Map<Text, Waiting> = Map() }
 
 // Runs until the folder can't be watched any longer, or the grid is lost.
 pub fn run(campaign: Campaign) {
+  folder = io.stat(campaign.folder) else fail io.error(campaign.folder, :missing)
+
   // The watch begins before the first listing, so that no file can arrive unseen between the two.
   var watch = file_watch.watch_tree_filtered(campaign.folder, [], is_subfolder)
   var runner = Runner { campaign }
@@ -30,10 +36,19 @@ pub fn run(campaign: Campaign) {
   Log.line("watching {campaign.folder.display()}")
 
   while not tasks.is_canceled() {
+    if has_gone(campaign.folder, folder) { fail io.error(campaign.folder, :missing) }
     runner.visit_due_files()
-    changes = tasks.limit_waits(runner.idle_time(), () => watch.next_skipping(is_subfolder))
+
+    idle_time = min(runner.idle_time(), folder_check_interval)
+    changes = tasks.limit_waits(idle_time, () => watch.next_skipping(is_subfolder))
     for change in changes else [] { runner.handle_change(change) }
   }
+}
+
+// Whether the path no longer leads to the folder. An error doesn't show that, and may pass.
+fn has_gone(path: Path, folder: io.Stat) -> Bool {
+  found = io.stat(path) catch _ { return false }
+  not (found is some(stat) and stat.is_same_file(folder))
 }
 
 fn is_subfolder(_path: [u8], is_folder: Bool) -> Bool { is_folder }
