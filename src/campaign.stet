@@ -13,6 +13,8 @@ pub type Outcome =
   | already_written
   // There are earlier results, which aren't what the file converts to now.
   | outdated
+  // It changed as it was read, so nothing was written.
+  | unsettled
 
 // The grid module failed at every attempt to convert this file, as it does if it can't reload.
 pub data GridLost { name: Text }
@@ -45,13 +47,14 @@ spec fn Campaign.converted(self, contents: [u8], text: [u8]) -> Bool {
   }
 }
 
-// Converts an observation file and writes its results, unless it has some already.
-pub fn Campaign.process(self, name: Str) -> Outcome {
+// Converts an observation file and writes its results, unless it has some already. `settled` is how
+// the file looked when it was found to be complete.
+pub fn Campaign.process(self, name: Str, settled: io.Stat) -> Outcome {
   claim io.save_new.calls.size <= 1
   claim if succeeds { (result is :written(_)) == (io.save_new returned _) }
 
-  // A file is only passed over if something already has its results' name.
-  claim if succeeds and result is not :written(_) {
+  // A file is only passed over for good if something already has its results' name.
+  claim if succeeds and result is :already_written | :outdated {
     any io.exists(path) returned true { path == @results_file(name) }
   }
 
@@ -62,7 +65,11 @@ pub fn Campaign.process(self, name: Str) -> Outcome {
     }
   }
 
-  observations = inputs.read_observations(io.read(@file(name)))
+  // A writer may have come back since the caller looked, and left the file cut short for now.
+  bytes = io.read(@file(name))
+  if io.stat(@file(name)) != settled { return :unsettled }
+
+  observations = inputs.read_observations(bytes)
   rows = @convert_through_restarts(name, observations)
   text = results.to_csv(rows)
 

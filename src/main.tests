@@ -144,6 +144,23 @@ test "a file that grows without the watch being told is left until it has settle
   })
 }
 
+// The file has settled, but a slow disk holds up the read, and meanwhile it's sent again.
+test "a file that changes as it's read is left until it has settled again" {
+  with_campaign(() => {
+    write_file("camp/day1.csv", "{header}A,40,-106,100\n")
+    command = start_command(arguments)
+    wait(1s)
+    set_disk_fault(:stalled("camp/day1.csv"))
+    wait(2s)
+    write_unseen("camp/day1.csv", observations.trim_suffix("0\n"))
+    set_disk_fault(:ok)
+    wait(1s)
+    write_unseen("camp/day1.csv", observations)
+    wait(5s)
+    expect read_file("camp/results/day1.csv") == expected and said(command) == converted
+  })
+}
+
 test "a file that lands while the watch is losing events is converted" {
   with_campaign(() => {
     command = start_command(arguments)

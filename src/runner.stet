@@ -96,7 +96,7 @@ fn Runner.visit(edit self, name: Str, seen: io.Stat?) {
     return
   }
 
-  outcome = @campaign.process(name) catch Mistake(mistake) {
+  outcome = @campaign.process(name, stat) catch Mistake(mistake) {
     Log.line("{name}: not converted: {mistake}")
     return
   }
@@ -104,6 +104,7 @@ fn Runner.visit(edit self, name: Str, seen: io.Stat?) {
   match outcome {
     :written(rows) => Log.line("{name}: converted: {results.summary(rows)}")
     :already_written => {}
+    :unsettled => @notice(name)
     :outdated =>
       Log.line("{name}: its earlier results no longer match. To convert it again, rename it")
   }
