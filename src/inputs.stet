@@ -44,39 +44,59 @@ pub fn read_published(bytes: [u8]) -> Map<Text, Height> {
   heights
 }
 
-fn for_each_row(bytes: [u8], columns: [Str], visit: fn(csv.Reader) fails Mistake) {
+// A row below the header, with a cell for each of its names.
+type Row { line: Size, cells: [Text], names: [Text] }
+
+// This reads the header itself, since `csv.named_reader` refuses what the crew's files may have: a
+// blank row that's short or above the header, and a repeated name among the other columns.
+fn for_each_row(bytes: [u8], columns: [Str], visit: fn(Row) fails Mistake) {
   text = bytes.utf8() else fail Mistake { message: "it isn't UTF-8 text" }
-  {
-    var reader = csv.named_reader(text, ',')
-    reader.rename_columns(name => name.trim().lower_ascii())
-    for column in columns {
-      if not reader.names.has(column) { fail Mistake { message: "it has no {column} column" } }
+  var reader = csv.reader(text, ',')
+  names = if next_row(edit reader) { reader.row.map(name => name.trim().lower_ascii()) } else { [] }
+  for column in columns {
+    match names.count(name => name == column) {
+      0 => fail Mistake { message: "it has no {column} column" }
+      1 => {}
+      else => fail Mistake { message: "it has more than one {column} column" }
+    }
+  }
+
+  while next_row(edit reader) {
+    row = Row { line: reader.line, cells: reader.row, names }
+    if row.cells.size != names.size {
+      fail mistake_in(row, "it should have {names.size} cells, as the header does")
     }
 
-    // A spreadsheet saves a row that was cleared as a line of commas.
-    while reader.next() {
-      if reader.row.any(value => not value.is_blank()) { visit(reader) }
-    }
-  } catch csv.ParseError(e) {
-    fail Mistake { message: "{e}" }
+    visit(row)
   }
 }
 
-fn cell(row: csv.Reader, column: Str) -> Str {
-  (row.get(column) else panic("for_each_row has found each column")).trim()
+// Moves to the next row that isn't blank, or returns false. A spreadsheet saves a row that was
+// cleared as a line of commas.
+fn next_row(edit reader: csv.Reader) -> Bool {
+  loop {
+    has_row = reader.next() catch e { fail Mistake { message: "{e}" } }
+    if not has_row or reader.row.any(value => not value.is_blank()) { return has_row }
+  }
 }
 
-fn benchmark_in(row: csv.Reader) -> Text {
+fn cell(row: Row, column: Str) -> Str {
+  index =
+    row.names.find_where(name => name == column) else panic("for_each_row has found each column")
+  row.cells[index].trim()
+}
+
+fn benchmark_in(row: Row) -> Text {
   name = cell(row, "benchmark")
   if name.is_empty() { fail mistake_in(row, "the benchmark has no name") }
   name
 }
 
-fn height_in(row: csv.Reader, column: Str) -> Height {
+fn height_in(row: Row, column: Str) -> Height {
   units.read_height(cell(row, column))
     else fail mistake_in(row, "the height should be from -100000 to 100000 metres")
 }
 
-fn mistake_in(row: csv.Reader, problem: LogLine) -> Mistake {
+fn mistake_in(row: Row, problem: LogLine) -> Mistake {
   Mistake { message: "line {row.line}: {problem}" }
 }

@@ -17,6 +17,28 @@ test "columns are found by name, whatever else a spreadsheet adds" {
   ]
 }
 
+test "a blank row is ignored, wherever it is and however it's written" {
+  blank = each("\n", "\r\n", "  \n", "\t\n", ",\n", ",,,\n", " , ,,,,\n")
+  row = "A,40,-105,1\n"
+  expect read_observations("{blank}{header}{blank}{row}{blank}{row}{blank}")
+    == read_observations("{header}{row}{row}")
+  expect mistake_of("{blank}{header}{blank}A,40,-105,x").starts_with("line 4: ")
+}
+
+test "only a column that's used has to have a name of its own" {
+  expect read_published("note,benchmark,,Note,height,\na,A,b,c,1,d\n").get("A") == 1
+  expect mistake_of("Latitude,{header}41,A,40,-105,1\n") == "it has more than one latitude column"
+}
+
+test "a row with too few cells or too many is a mistake" {
+  row = each("A,40,-105", "A,40,-105,1600,25", "A,40,-105,1,")
+  expect mistake_of("{header}{row}\n") == "line 2: it should have 4 cells, as the header does"
+}
+
+test "a quote that isn't closed is a mistake, and doesn't hide the rows after it" {
+  expect mistake_of("{header}A,40,-105,1\n\"B,40,-105,1\nC,40,-105,1\n").contains("isn't closed")
+}
+
 test "a benchmark may be observed more than once" {
   expect read_observations("{header}A,40,-105,1\nA,40,-105,2").size == 2
   expect read_observations("{header}A,40,-105,1\nA,40,-105,1").size == 2
