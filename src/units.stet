@@ -26,10 +26,24 @@ pub fn read_longitude(text: Str) -> Longitude? { Longitude.of(try read_rounded<D
 // nearest unit, with a half going away from zero.
 fn read_rounded<D: Decimal>(text: Str) -> D? {
   if D.read(text) is some(exact) { return exact }
-  (whole, some(fraction)) = text.cut('.') else return none
-  if fraction.size <= D.places or not fraction.bytes.all(byte => byte.is_digit()) { return none }
+  (mantissa, exponent) = try split_exponent(text)
+  is_negative = mantissa.starts_with("-")
+  (whole, fraction) = (mantissa.strip_prefix("-") else mantissa.trim_prefix("+")).cut('.')
+  digits = "{whole}{fraction else ""}"
+  if digits.is_empty() or not digits.bytes.all(byte => byte.is_digit()) { return none }
 
-  truncated = try D.read("{whole}.{fraction.first_bytes(D.places)}")
-  if fraction[D.places] < '5' { return truncated }
-  truncated.checked_add(D.units(if whole.starts_with("-") { -1 } else { 1 }))
+  // This many digits count whole units. If they all do, `D.read` found the number too large.
+  kept = whole.size + exponent + D.places
+  if kept >= digits.size { return none }
+  if kept < 0 { return D.units(0) }
+
+  truncated = try "0{digits.first_bytes(kept)}".to_int()
+  rounded = if digits[kept] < '5' { truncated } else { try truncated.checked_add(1) }
+  D.units(if is_negative { -rounded } else { rounded })
+}
+
+// Splits 1.5e3 into 1.5 and 3. A number without an exponent has 0.
+fn split_exponent(text: Str) -> (Str, i16)? {
+  at = text.find('e') else text.find('E') else return (text, 0)
+  (text[..at], try i16.of(try text[at + 1..].to_int()))
 }

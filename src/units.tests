@@ -10,9 +10,30 @@ test "extra places are rounded to the nearest unit" {
   expect read_longitude("-105.1234567895") == -105.12345679
 }
 
+test "a number with an exponent is rounded too" {
+  expect read_height("1.2345678e2") == 123.4568 and read_height("-1.2345678E+02") == -123.4568
+  expect read_latitude("4.012345678901234507e+01") == 40.123456789
+  expect read_height("5e-5") == 0.0001 and read_height("4.9e-5") == 0
+  expect read_height("9e-6") == 0 and read_height("1e-999") == 0
+  expect read_height("+.00005") == 0.0001 and read_height("1e999") is none
+}
+
+type Micrometres = Int where -99_999_000_000 <= it <= 99_999_000_000
+type Shift = Int where 0 <= it <= 12
+
+test "a number is rounded the same wherever its point is" (length: Micrometres, shift: Shift) {
+  digits = length.abs().zero_pad(12)
+  sign = if length < 0 { "-" } else { "" }
+  nearest = Metres.units(length.sign() * ((length.abs() + 50) / 100))
+  expect read_height("{sign}{digits[..6]}.{digits[6..]}") == nearest
+  expect read_height("{sign}{digits[..shift]}.{digits[shift..]}e{6 - shift}") == nearest
+}
+
 test "what isn't a number is refused" {
   text = each("", ".", "-", "NaN", "inf", "1,5", "12 m", "1.00001x", "1.2.00001", "1e1.00001")
   expect read_height(text) is none
+  expect read_height(each("e-9", ".e-9", "1.00001e", "1e-5e1", "-+1.00001", "+-1.00001", "1é-9"))
+    is none
 }
 
 test "each range includes its ends, and nothing beyond them" {
