@@ -314,6 +314,93 @@ test "whatever fails, the results are whole, and are written once" {
   })
 }
 
+type Day = monday | tuesday  // With only two files, steps often meet at the same one.
+type Contents = only_a | only_b | mistaken
+type Step = land(Day, Contents) | remove(Day) | remove_results(Day) | kill_and_start | tick
+type Steps = List<(Step, Bool)> where it.size <= 20
+
+// A file settles in two ticks, and not in one.
+const tick_time = 1.3s
+
+fn with_ticks(steps: Steps) -> List<Step> {
+  var all = List<Step>()
+  for (step, is_followed_by_tick) in steps {
+    all.push(step)
+    if is_followed_by_tick { all.push(:tick) }
+  }
+
+  all + [:tick, :tick]
+}
+
+// Returns the header and one row, of the observations or of their results.
+fn Contents.part_of(self, whole: Str) -> Text {
+  lines = whole.lines()
+  match self {
+    :only_a => "{lines[0]}\n{lines[1]}\n"
+    :only_b => "{lines[0]}\n{lines[2]}\n"
+    :mistaken => "{lines[0]}\n{lines[1]}\nB,north,west,1\n"
+  }
+}
+
+// What should become of one observation file.
+type FileModel {
+  contents: Contents? = none,
+  quiet_ticks: Int = 0,
+  results_of: Contents? = none,
+  times_written: Int = 0,
+}
+
+fn FileModel.tick(edit self) {
+  @quiet_ticks += 1
+  if @quiet_ticks == 2 and @results_of is none and @contents is some(:only_a | :only_b) {
+    @results_of = @contents
+    @times_written += 1
+  }
+}
+
+test "the folder agrees with a model, whatever the crew does to it" (steps: Steps) {
+  with_campaign(() => {
+    var runs: List<HostProcess> = [start_command(arguments)]
+    var files = Day.all.map(_ => FileModel {})
+    for step in with_ticks(steps) {
+      match step {
+        :land(day, contents) => {
+          write_file("camp/{day}.csv", contents.part_of(observations))
+          files[Int(day)].contents = contents
+          files[Int(day)].quiet_ticks = 0
+        }
+        :remove(day) => {
+          remove_file("camp/{day}.csv")
+          files[Int(day)].contents = none
+        }
+        :remove_results(day) => {
+          remove_file("camp/results/{day}.csv")
+          files[Int(day)].results_of = none
+        }
+        :kill_and_start => {
+          command = runs[runs.size - 1]
+          command.signal(:kill)
+          _ = command.wait_for_exit(1s)
+          runs.push(start_command(arguments))
+          for edit file in files { file.quiet_ticks = 0 }
+        }
+        :tick => {
+          wait(tick_time)
+          for edit file in files { file.tick() }
+        }
+      }
+
+      for day in Day.all {
+        file = files[Int(day)]
+        expect read_file("camp/results/{day}.csv")
+          == file.results_of.map(of => of.part_of(expected))
+        expect runs.sum(command => said(command).count("{day}.csv\": converted"))
+          == file.times_written
+      }
+    }
+  })
+}
+
 // A fake can't kill the Rust module, which test/run.sh does. But a wrong answer from it ends the
 // call in the same way, with a panic.
 fn fail_calls(count: Int) {
