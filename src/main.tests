@@ -195,9 +195,26 @@ test "a file that changes later keeps its results, and the crew is told" {
     command = start_command(arguments)
     write_file("camp/day1.csv", observations)
     wait(5s)
-    write_file("camp/day1.csv", "{observations}C,40,-106,300\n")
+    changed = each("{observations}C,40,-106,300\n", observations.replace("200", "201"))
+    write_file("camp/day1.csv", changed)
     wait(5s)
     expect said(command).contains(`"day1.csv": its earlier results no longer match`)
+    expect read_file("camp/results/day1.csv") == expected
+  })
+}
+
+test "a run with another grid or tolerance keeps the earlier results, and the crew is told" {
+  with_campaign(() => {
+    write_file("camp/day1.csv", observations)
+    first = start_command(arguments)
+    wait(5s)
+    first.signal(:term)
+    _ = first.wait_for_exit(1s)
+
+    (from, to) = each(("geoid.asc", "minutes.asc"), ("0.02", "0.1"))
+    second = start_command(arguments.replace(from, to))
+    wait(5s)
+    expect said(second).contains(`"day1.csv": its earlier results no longer match`)
     expect read_file("camp/results/day1.csv") == expected
   })
 }
@@ -248,6 +265,18 @@ test "only CSV files at the top of the folder are observations" {
 
     wait(5s)
     expect said(command) == converted.replace("day1.csv", "DAY2.CSV")
+  })
+}
+
+test "a file under a transfer's name waits, and only the published file itself is left out" {
+  with_campaign(() => {
+    command = start_command(arguments)
+    for name in ["day1.csv.part", "day1.csv~", "day1csv", "published-marks.csv"] {
+      write_file("camp/{name}", observations)
+    }
+
+    wait(5s)
+    expect said(command) == converted.replace("day1.csv", "published-marks.csv")
   })
 }
 

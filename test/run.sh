@@ -2,6 +2,10 @@
 # Tests the built program, $PROGRAM, with real files and processes. It runs in an empty folder.
 . "$(dirname "$0")/helpers.sh"
 
+# Blank lines make the grid long, so that a checksum of just one part of it would show.
+{ head -n 2 geoid.asc; yes '' | head -n 2000000; tail -n 1 geoid.asc; } > long.asc
+mv long.asc geoid.asc
+
 mkdir camp
 observations > camp/early.csv
 start
@@ -48,18 +52,34 @@ mv restored.asc geoid.asc
 exec 4>&-
 expect_converted during.csv
 
-# A reload never brings in another grid. The file waits for the next run.
-sed s/-16/-15/ original.asc > geoid.asc
-kill -KILL "$(grid_module)"
-observations > camp/later.csv
-expect_stop 'the grid module keeps failing'
-grep -q 'the grid file has changed' log
-test ! -e camp/results/later.csv
+# Touching a file counts as a change, so its removed results are written again. With -h, touch
+# only sets the time, and doesn't open it.
+rm camp/results/early.csv
+: > log
+touch -h camp/early.csv
+expect_converted early.csv
 
-cp original.asc geoid.asc
-start
-expect_converted later.csv
-test "$(grep -c converted log)" = 1
+# expect_one_grid NAME EDIT: the run keeps to its grid, though sed edits the file.
+expect_one_grid() {
+  sed "$2" original.asc > geoid.asc
+  observations > "camp/kept-$1"
+  expect_converted "kept-$1"
+
+  # A reload never brings in another grid. The file waits for the next run.
+  kill -KILL "$(grid_module)"
+  observations > "camp/$1"
+  expect_stop 'the grid module keeps failing'
+  grep -q 'the grid file has changed' log
+  test ! -e "camp/results/$1"
+
+  cp original.asc geoid.asc
+  start
+  expect_converted "$1"
+  test "$(grep -c converted log)" = 1
+}
+
+expect_one_grid first-node.csv s/-16/-15/
+expect_one_grid last-node.csv s/-19/-10/
 
 mv camp elsewhere
 expect_stop 'no such file or folder'
