@@ -15,15 +15,16 @@
 
 ## Other rules
 - A difference that equals the tolerance isn't flagged.
-- A separation that falls halfway between two tenths of a millimetre is rounded up. A number in a file is rounded as it's read, to 4 places for a length and 9 for an angle. The tolerance can have at most 4.
-- Heights are from -100,000 to 100,000 m, and longitudes from -360 to 360. A point and the grid needn't name a meridian the same way.
+- A separation that falls halfway between two tenths of a millimetre is rounded up. A number in a file may have an exponent, and is rounded as it's read, to 4 places for a length and 9 for an angle. The tolerance can have at most 4.
+- Heights are from -100,000 to 100,000 m, and longitudes from -360 to 360. A point and the grid needn't name a meridian the same way. A grid across Greenwich has to start at a negative longitude, since one that runs past 360 is refused.
 - A grid is refused if it has a separation beyond 200 m either way, such as -999 for no data, or doesn't end with a line break.
 - A grid doesn't wrap around. A global one has to repeat its first column at the end, or points in that last gap are refused.
-- CSV is UTF-8, with commas. Columns are found by name, in any order or case, and other columns, blank rows and spaces around a value are ignored.
+- CSV is UTF-8, with commas. Columns are found by name, in any order or case, and other columns, blank rows and spaces around a value are ignored. It's a mistake to repeat a column that's used, to have more or fewer cells in a row than in the header, or to put a space outside a value's quotes.
 - Benchmark names have to match exactly, including case. A benchmark may be observed many times, but published only once.
 - The published heights are read once, at the start. Their file may be in the campaign folder.
 - Subfolders, and names that begin with `.` or `~$`, are ignored. A file with no observations gets no results.
+- A file that changes as it's read has to stay the same for two seconds again.
 - A file that can't be read, or whose results can't be saved, is tried again every minute. That includes a symbolic link that leads out of the campaign folder, which is never followed.
-- Results that were removed are written again at the next start, or when their observation file next changes.
+- Results that were removed are written again at the next start, or when their observation file next changes or is touched.
 - Files that another machine writes into a network folder may not be noticed until the next start.
-- Messages go to standard error. The exit code is 2 for a wrong command line. It's 1 if the grid or the published heights can't be read, another copy is using the folder, the folder goes away, or the grid module fails five attempts at one file.
+- Messages go to standard error. The exit code is 2 for a wrong command line. It's 1 if the grid or the published heights can't be read, another copy is using the folder, the folder goes away or is replaced (an idle command notices within five seconds), or the grid module fails five attempts at one file.

@@ -28,11 +28,21 @@ Heights and the tolerance are in metres. Angles are in decimal degrees, with nor
 **The grid** is in the US National Geodetic Survey's ASCII format. Its first line has the latitude and longitude of the south-west node, the spacing of the rows and of the columns, the number of rows and of columns, and a 1. The separations follow, with rows from south to north, each from west to east.
 
 ## What's proved
-- A separation is between the smallest and largest of its four corner values, and is their bilinear interpolation to the nearest tenth of a millimetre.
-- Each observation gets one row, which has a height if the point is within the grid's edges, and none otherwise. Nothing is extrapolated.
-- In each row, the leveled height is exactly the ellipsoidal height minus the separation, and the difference is exactly that minus the benchmark's published height. It's flagged when it exceeds the tolerance, and only then.
-- The command never replaces or removes a file. It only saves whole files under free names, so no results are written over.
+- **Separations.** Each row's separation is interpolated from four nodes that the Rust module gave for that row's point. It's between the smallest and largest of their values, and is their bilinear interpolation to the nearest tenth of a millimetre.
+- **Edges.** Each observation gets one row, in order, which has a height if the point is within the edges that the module reported, and none otherwise. Nothing is extrapolated.
+- **Heights and flags.** In each row, the leveled height is exactly the ellipsoidal height minus the separation, and the difference is exactly that minus the benchmark's published height. It's flagged when it exceeds the tolerance, and only then.
+- **Options.** Every file is converted with the tolerance on the command line, and with the published heights and the grid from the files that it names. A run asks for each of those two only once.
+- **What's saved.** The command saves nothing but results, and a results file is the CSV of all the rows for the observations that were read from its file.
+- **No second writing.** The command never replaces or removes a file. It only saves whole files under free names, so no results are written over.
 
-**Checked at run time.** The Rust module isn't proved, so the first two rest on a check of each answer: its four nodes surround the point and lie within the edges that it reported, and it only refuses a point outside them. A reload after a crash is refused if the grid file's checksum has changed.
+The proofs begin with the numbers that were read, and end with the rows that are handed to the CSV writer. They say what's in any results that are written, and not that some ever are.
 
-**Only tested.** That the Rust module reads the edges and the nodes' values correctly, and that each row gets the separation that was found for it. Reading and writing CSV. That every file is noticed, is left until it's complete, and does get its results through crashes of the grid module, kills, power cuts and a full disk.
+**Checked at run time.** The Rust module isn't proved, so the first two rest on a check of each answer: its four nodes surround the point and lie within the edges that it reported, and it only refuses a point outside them. The module itself refuses to reload after a crash if the grid file's checksum has changed. The limits in package.stet stop a symbolic link from leading out of the campaign folder.
+
+**Only tested.**
+- That the Rust module reads the edges and the nodes' values correctly, and that the four nodes it gives are neighbors. It's compared with a model on made-up grids south of the equator, across it, Greenwich and the 180th meridian, and around the globe, and with exact fractions on a grid of 8.6 million nodes. No real NGS file has been tried.
+- That a run keeps to its grid when the file is edited, even if the module then crashes.
+- Reading and rounding numbers, reading and writing CSV, which way a half is rounded, and the counts in the summary.
+- Which files are observations, and that results go in results/ under the same name.
+- That every file is noticed, even in a burst, is left until it's complete, and does get its results through crashes of the grid module, kills, power cuts and a full disk.
+- That removed results are written again, that a second copy is kept out, and that the command stops if its folder goes away.
