@@ -1,4 +1,6 @@
 // These tests run the real main and the real Rust module, with a simulated disk and clock.
+import file_details
+import io
 import sim
 import unix { Watch }
 import server/scenarios {
@@ -92,6 +94,48 @@ test "a file that arrives in pieces is converted when it's complete" {
     wait(5s)
     expect said(command) == converted and read_file("camp/results/day1.csv") == expected
   })
+}
+
+// The system only says whether a file is open if it's this user's own, and isn't named by a link.
+type Upload = own | other_users | behind_link
+
+// Creates day1.csv, and leaves it open.
+fn Upload.begin(self) -> io.File {
+  match self {
+    :own => io.open_to_write("camp/day1.csv")
+    :other_users => {
+      main_host().edit_disk(disk => { disk.user = 1000 })
+      file = io.open_to_write("camp/day1.csv")
+      main_host().edit_disk(disk => { disk.user = 1001 })
+      file
+    }
+    :behind_link => {
+      io.make_folders("camp/uploads")
+      file = io.open_to_write("camp/uploads/day1.csv")
+      file_details.make_symlink("uploads/day1.csv", "camp/day1.csv")
+      file
+    }
+  }
+}
+
+fn expect_whole_after_stall(upload: Upload) {
+  with_campaign(() => {
+    _ = start_command(arguments)
+    wait(1s)
+    file = upload.begin()
+    file.add(observations.trim_suffix("0\n"))
+    wait(10s)
+    file.add("0\n")
+    file.close()
+    wait(5s)
+    expect read_file("camp/results/day1.csv") == expected
+  })
+}
+
+test "another user's upload that stalls isn't cut short" { expect_whole_after_stall(:other_users) }
+
+test "an upload that stalls behind a link isn't cut short" {
+  expect_whole_after_stall(:behind_link)
 }
 
 // The results are written after this long. Starting and saving take about 20 simulated ms more.
