@@ -138,6 +138,50 @@ test "an upload that stalls behind a link isn't cut short" {
   expect_whole_after_stall(:behind_link)
 }
 
+type Piece = Int where 1 <= it <= 60
+type UploadStep = add(Piece) | reopen_and_add(Piece) | change_mode | land_another
+type Pause = no_pause | brief | stall
+type UploadSteps = List<(UploadStep, Pause)> where it.size <= 8
+
+test "an upload gets its results when it's closed, and never before" (
+  upload: Upload,
+  steps: UploadSteps,
+) {
+  with_campaign(() => {
+    _ = start_command(arguments)
+    wait(1s)
+    var file = upload.begin(), sent = 0
+    for (step, pause) in steps {
+      if step is :reopen_and_add(_) and sent < observations.size {
+        file = io.open_to_write("camp/day1.csv")
+      }
+
+      match step {
+        :add(size) | :reopen_and_add(size) => {
+          piece = observations[sent..].first_bytes(size)
+          file.add(piece)
+          sent += piece.size
+        }
+        :change_mode => file_details.set_metadata(file, mode: 0o666)
+        :land_another => write_file("camp/day2.csv", observations)
+      }
+
+      match pause {
+        :no_pause => {}
+        :brief => wait(1s)
+        :stall => wait(3m)
+      }
+
+      expect read_file("camp/results/day1.csv") is none
+    }
+
+    file.add(observations[sent..])
+    file.close()
+    wait(5s)
+    expect read_file("camp/results/day1.csv") == expected
+  })
+}
+
 // The results are written after this long. Starting and saving take about 20 simulated ms more.
 fn expect_results_in(time: Duration) {
   wait(time)
