@@ -23,6 +23,7 @@
 - Benchmark names have to match exactly, including case. A benchmark may be observed many times, but published only once.
 - The published heights are read once, at the start. Their file may be in the campaign folder.
 - Subfolders, and names that begin with `.` or `~$`, are ignored. A file with no observations gets no results.
+- Linux only says whether a file is open if it's on a local disk and belongs to the command's user, or the command is root. Any other file counts as open from a write that the command saw until the next close, and the command says that it's waiting. One whose writes it didn't see, as from before its start, only has to stay the same.
 - A file that changes as it's read has to stay the same for two seconds again.
 - A file that can't be read, or whose results can't be saved, is tried again every minute. That includes a symbolic link that leads out of the campaign folder, which is never followed.
 - Results that were removed are written again at the next start, or when their observation file next changes or is touched.

@@ -1,6 +1,7 @@
 // The campaign folder. Observation files stay where they land, and each one's results go in
 // results/ under the same name. A results file appears whole or not at all, and is itself the
 // record that the work was done, so no crash can leave the two out of step.
+import file_details
 import io
 import tasks
 import ./inputs { Observation }
@@ -36,6 +37,12 @@ pub fn Campaign.stat_observation_file(self, name: Str) -> io.Stat? {
   if not is_observation_name(name) { return none }
   stat = try io.stat(@file(name))
   if stat.kind is :file and not io.is_same_file(@file(name), @published_file) { stat } else { none }
+}
+
+// Whether any program has the file open for writing. Returns none if the system can't say, as for
+// another user's file. It can't say for a link either, so this asks about what the link leads to.
+pub fn Campaign.is_open(self, name: Str) -> Bool? {
+  io.is_open_for_writing(file_details.resolve_inside(@folder, name, :follow))
 }
 
 // Whether the text has the rows that this campaign's reference gave for a file's observations.

@@ -138,6 +138,31 @@ test "an upload that stalls behind a link isn't cut short" {
   expect_whole_after_stall(:behind_link)
 }
 
+test "the crew is told of another user's upload that stalls, and can end the wait" {
+  with_campaign(() => {
+    command = start_command(arguments)
+    wait(1s)
+    file = Upload.other_users.begin()
+    file.add(observations)
+    wait(5m)
+    expect said(command)
+      == "\"day1.csv\": waiting for it to be closed. If it's complete, rename it\n"
+
+    // The file stays open, so nothing but these can end the wait.
+    match each("rename", "replace", "lose events") {
+      "rename" => {
+        io.rename("camp/day1.csv", "camp/day1.part")
+        io.rename("camp/day1.part", "camp/day1.csv")
+      }
+      "replace" => io.save("camp/day1.csv", observations)
+      else => lose_events()
+    }
+
+    expect_results_in(2s)
+    file.close()
+  })
+}
+
 type Piece = Int where 1 <= it <= 60
 type UploadStep = add(Piece) | reopen_and_add(Piece) | change_mode | land_another
 type Pause = no_pause | brief | stall
@@ -249,6 +274,11 @@ test "a file that changes as it's read is left until it has settled again" {
   })
 }
 
+fn lose_events() {
+  Watch.read.answer_next(:ok([unix.Change { id: -1, kind: :events_lost }]))
+  write_file("camp/notes.txt", "This ends the read that's under way.")
+}
+
 test "a file that lands while the watch is losing events is converted" {
   with_campaign(() => {
     command = start_command(arguments)
@@ -257,8 +287,7 @@ test "a file that lands while the watch is losing events is converted" {
     wait(5s)
     expect said(command) == ""
 
-    Watch.read.answer_next(:ok([unix.Change { id: -1, kind: :events_lost }]))
-    write_file("camp/notes.txt", "This ends the read that's under way.")
+    lose_events()
     wait(5s)
     expect said(command) == converted and read_file("camp/results/day1.csv") == expected
   })

@@ -23,7 +23,12 @@ const folder_check_interval = 5s
 // When to look at a file next, and how it looked last time.
 type Waiting { due: MonotonicTime, seen: io.Stat? = none }
 
-type Runner { campaign: read Campaign, waiting: Map<Text, Waiting> = Map() }
+type Runner {
+  campaign: read Campaign,
+  waiting: Map<Text, Waiting> = Map(),
+  // The files that the watch has seen written, and hasn't seen closed since.
+  unclosed: Set<Text> = Set(),
+}
 
 // Runs until the folder can't be watched any longer, or the grid is lost.
 pub fn run(campaign: Campaign) {
@@ -60,9 +65,16 @@ fn Runner.notice_all(edit self) {
 }
 
 fn Runner.handle_change(edit self, change: unix.Change) {
+  name = system.decode_file_name(change.name)
   match change.kind {
-    :created | :written | :closed_after_write | :metadata_changed | :moved_here =>
-      @notice(system.decode_file_name(change.name))
+    :written => @unclosed.add(name)
+    :closed_after_write | :moved_here | :removed | :moved_away => _ = @unclosed.swap_remove(name)
+    :events_lost => @unclosed.clear()  // A close may be among them.
+    :created | :metadata_changed | :unreadable | :watch_ended => {}
+  }
+
+  match change.kind {
+    :created | :written | :closed_after_write | :metadata_changed | :moved_here => @notice(name)
     :removed | :moved_away | :unreadable => {}
     :events_lost => @notice_all()
     :watch_ended => fail io.error(@campaign.folder, :missing)
@@ -90,9 +102,16 @@ fn Runner.visit_due_files(edit self) {
 fn Runner.visit(edit self, name: Str, seen: io.Stat?) {
   stat = @campaign.stat_observation_file(name) else return
 
-  // Where the system can't say whether the file is open, the settling time has to do.
-  if stat != seen or io.is_open_for_writing(@campaign.file(name)) == true {
+  is_open = @campaign.is_open(name)
+  if stat != seen or is_open == true {
     @waiting[name] = Waiting { due: Clock.monotonic() + settling_time, seen: stat }
+    return
+  }
+
+  // Where the system can't say, the watch decides, and it'll report the close. But it also takes
+  // one way of setting a file's time for a write, which no close follows, so the crew is told.
+  if is_open is none and @unclosed.has(name) {
+    Log.line("{name}: waiting for it to be closed. If it's complete, rename it")
     return
   }
 

@@ -16,9 +16,11 @@ ln -s "$PWD/outside/day.csv" camp/absolute.csv
 ln -s door/day.csv camp/indirect.csv
 ln -s ../geoid.asc camp/grid.csv  # The program may read this file, but not by this way.
 ln -s old/day.csv camp/inside.csv
+ln -s "$PWD/camp/old/day.csv" camp/rooted.csv
 for name in relative absolute indirect grid; do expect_denied $name.csv; done
 expect_converted inside.csv
-test "$(ls -A camp/results)" = inside.csv
+expect_converted rooted.csv
+test "$(echo $(ls -A camp/results))" = 'inside.csv rooted.csv'
 
 # Nor are results written through a link that leads out.
 mv camp/results camp/kept
