@@ -274,6 +274,20 @@ test "a file that changes as it's read is left until it has settled again" {
   })
 }
 
+test "a file behind a link is converted when it has been mended" {
+  with_campaign(() => {
+    write_file("camp/uploads/day1.csv", observations.replace("40.25", "40,25"))
+    file_details.make_symlink("uploads/day1.csv", "camp/day1.csv")
+    command = start_command(arguments)
+    wait(5s)
+    expect said(command).starts_with(`"day1.csv": not converted: `)
+
+    write_file("camp/uploads/day1.csv", observations)
+    wait(1h)
+    expect read_file("camp/results/day1.csv") == expected
+  })
+}
+
 fn lose_events() {
   Watch.read.answer_next(:ok([unix.Change { id: -1, kind: :events_lost }]))
   write_file("camp/notes.txt", "This ends the read that's under way.")
