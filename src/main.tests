@@ -561,6 +561,59 @@ test "the folder agrees with a model, whatever the crew does to it" (steps: Step
   })
 }
 
+// The ways to write camp/day1.csv. The watch is only told of the first.
+type Route = by_name | by_link | by_hard_link | by_another_machine
+type Drafts = List<(Contents, Bool)> where it.size <= 4
+
+fn Route.write(self, contents: Str) {
+  is_new = not io.exists("camp/day1.csv")
+  match self {
+    :by_name => write_file("camp/day1.csv", contents)
+    :by_another_machine => write_unseen("camp/day1.csv", contents)
+    :by_link | :by_hard_link => {
+      io.make_folders("camp/uploads")
+      if is_new and self is :by_link {
+        file_details.make_symlink("uploads/day1.csv", "camp/day1.csv")
+        wait(5s)  // For now, it leads nowhere.
+      }
+
+      file = io.open_to_write("camp/uploads/day1.csv")
+      if is_new and self is :by_hard_link {
+        file_details.make_hard_link("camp/uploads/day1.csv", "camp/day1.csv")
+      }
+
+      file.resize(0)
+      file.add(contents)
+    }
+  }
+}
+
+test "however a file is written, each draft gets one answer" (route: Route, drafts: Drafts) {
+  with_campaign(() => {
+    command = start_command(arguments)
+    wait(1s)
+    var results_of: Contents? = none, mistakes = 0, outdated = 0
+    for index, (contents, is_left_long) in drafts {
+      // The blank lines give each draft its own size, since an unseen write leaves the time alone.
+      route.write(contents.part_of(observations) + "\n".repeat(100 * index))
+      wait(if is_left_long { 10m } else { 2m + 10s })
+
+      if contents is :mistaken {
+        mistakes += 1
+      } else if results_of is none {
+        results_of = contents
+      } else if results_of != contents {
+        outdated += 1
+      }
+
+      expect read_file("camp/results/day1.csv") == results_of.map(of => of.part_of(expected))
+      expect said(command).count(": converted") == if results_of is none { 0 } else { 1 }
+      expect said(command).count(": not converted") == mistakes
+      expect said(command).count("no longer match") == outdated
+    }
+  })
+}
+
 // A fake can't kill the Rust module, which test/run.sh does. But a wrong answer from it ends the
 // call in the same way, with a panic.
 fn fail_calls(count: Int) {
