@@ -27,5 +27,5 @@
 - A file that changes as it's read has to stay the same for two seconds again.
 - A file that can't be read, or whose results can't be saved, is tried again every minute. That includes a symbolic link that leads out of the campaign folder, which is never followed.
 - Results that were removed are written again at the next start, or when their observation file next changes or is touched.
-- Files that another machine writes into a network folder may not be noticed until the next start.
+- The system doesn't report what another machine writes into a network folder, or what's written through a link's other name. The command looks for such changes every minute, and the file then has to stay the same for a minute. One that keeps the file's size and time isn't found until the next start.
 - Messages go to standard error. The exit code is 2 for a wrong command line. It's 1 if the grid or the published heights can't be read, another copy is using the folder, the folder goes away or is replaced (an idle command notices within five seconds), or the grid module fails five attempts at one file.

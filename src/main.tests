@@ -288,6 +288,20 @@ test "a file behind a link is converted when it has been mended" {
   })
 }
 
+test "a file from another machine has to stay the same for a minute" {
+  with_campaign(() => {
+    command = start_command(arguments)
+    wait(1s)
+    for size in 1..=observations.size {
+      write_unseen("camp/day1.csv", observations.first_bytes(size))
+      wait(59s)
+    }
+
+    wait(1m + 10s)
+    expect said(command) == converted and read_file("camp/results/day1.csv") == expected
+  })
+}
+
 fn lose_events() {
   Watch.read.answer_next(:ok([unix.Change { id: -1, kind: :events_lost }]))
   write_file("camp/notes.txt", "This ends the read that's under way.")
@@ -432,7 +446,8 @@ test "a folder that can't be reached for a while hasn't gone away" {
     command = start_command(arguments)
     wait(1s)
     main_host().edit_disk(disk => { disk.denied = ["camp"] })
-    wait(1m)
+    wait(1m + 10s)
+    expect said(command).starts_with("will look again in 60s")
     main_host().edit_disk(disk => { disk.denied = [] })
     write_file("camp/day1.csv", observations)
     expect_results_in(2s)

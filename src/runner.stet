@@ -20,12 +20,20 @@ const retry_delay = 1m
 // move of the folder above it. So the runner also looks for itself, at least this often.
 const folder_check_interval = 5s
 
-// When to look at a file next, and how it looked last time.
-type Waiting { due: MonotonicTime, seen: io.Stat? = none }
+// Nor is it told of a write through a link's other name, or by another machine, so the runner looks
+// at every file this often. Nothing shows that such a writer is done, and a network folder may be
+// slow to show that it's going on, so a change that's found this way also takes this long to
+// settle.
+const search_interval = 1m
+
+// When to look at a file next, how it looked last time, and how long it has to stay the same.
+type Waiting { due: MonotonicTime, seen: io.Stat? = none, quiet_time: Duration = settling_time }
 
 type Runner {
   campaign: read Campaign,
   waiting: Map<Text, Waiting> = Map(),
+  // How each file looked when it was dealt with, so that a search can pass over it.
+  handled: Map<Text, io.Stat> = Map(),
   // The files that the watch has seen written, and hasn't seen closed since.
   unclosed: Set<Text> = Set(),
 }
@@ -40,8 +48,14 @@ pub fn run(campaign: Campaign) {
   runner.notice_all()
   Log.line("watching {campaign.folder.display()}")
 
+  var next_search = Clock.monotonic() + search_interval
   while not tasks.is_canceled() {
     if has_gone(campaign.folder, folder) { fail io.error(campaign.folder, :missing) }
+    if Clock.monotonic() >= next_search {
+      runner.search() catch e { Log.line("will look again in {search_interval}: {e}") }
+      next_search = Clock.monotonic() + search_interval
+    }
+
     runner.visit_due_files()
 
     idle_time = min(runner.idle_time(), folder_check_interval)
@@ -58,10 +72,24 @@ fn has_gone(path: Path, folder: io.Stat) -> Bool {
 
 fn is_subfolder(_path: [u8], is_folder: Bool) -> Bool { is_folder }
 
-fn Runner.notice(edit self, name: Str) { @waiting[name] = Waiting { due: Clock.monotonic() } }
+fn Runner.notice(edit self, name: Str) {
+  _ = @handled.swap_remove(name)
+  @waiting[name] = Waiting { due: Clock.monotonic() }
+}
 
 fn Runner.notice_all(edit self) {
   for name in io.list_names(@campaign.folder) { @notice(name) }
+}
+
+// Has each file visited, in case it has changed without the watch being told.
+fn Runner.search(edit self) {
+  names = Set.of(io.list_names(@campaign.folder))
+  @handled.retain((name, _) => names.has(name))
+  for name in names {
+    if not @waiting.has(name) {
+      @waiting[name] = Waiting { due: Clock.monotonic(), quiet_time: search_interval }
+    }
+  }
 }
 
 fn Runner.handle_change(edit self, change: unix.Change) {
@@ -92,19 +120,20 @@ fn Runner.visit_due_files(edit self) {
   due = @waiting.entry_list().filter(entry => entry.value.due <= now)
   @waiting.retain((_, waiting) => waiting.due > now)
   for MapEntry { key: name, value: waiting } in due {
-    @visit(name, waiting.seen) catch io.Error(e) {
+    @visit(name, waiting) catch io.Error(e) {
       Log.line("{name}: will try again in {retry_delay}: {e}")
-      @waiting[name] = Waiting { due: Clock.monotonic() + retry_delay }
+      @waiting[name] = Waiting { ..waiting, due: Clock.monotonic() + retry_delay, seen: none }
     }
   }
 }
 
-fn Runner.visit(edit self, name: Str, seen: io.Stat?) {
+fn Runner.visit(edit self, name: Str, waiting: Waiting) {
   stat = @campaign.stat_observation_file(name) else return
+  if @handled.get(name) == stat { return }
 
   is_open = @campaign.is_open(name)
-  if stat != seen or is_open == true {
-    @waiting[name] = Waiting { due: Clock.monotonic() + settling_time, seen: stat }
+  if stat != waiting.seen or is_open == true {
+    @waiting[name] = Waiting { ..waiting, due: Clock.monotonic() + waiting.quiet_time, seen: stat }
     return
   }
 
@@ -112,19 +141,26 @@ fn Runner.visit(edit self, name: Str, seen: io.Stat?) {
   // one way of setting a file's time for a write, which no close follows, so the crew is told.
   if is_open is none and @unclosed.has(name) {
     Log.line("{name}: waiting for it to be closed. If it's complete, rename it")
+    @handled[name] = stat
     return
   }
 
   outcome = @campaign.process(name, stat) catch Mistake(mistake) {
     Log.line("{name}: not converted: {mistake}")
+    @handled[name] = stat
     return
   }
 
   match outcome {
     :written(rows) => Log.line("{name}: converted: {results.summary(rows)}")
     :already_written => {}
-    :unsettled => @notice(name)
     :outdated =>
       Log.line("{name}: its earlier results no longer match. To convert it again, rename it")
+    :unsettled => {
+      @waiting[name] = Waiting { ..waiting, seen: none }
+      return
+    }
   }
+
+  @handled[name] = stat
 }
