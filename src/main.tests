@@ -648,6 +648,37 @@ test "a file whose conversion is cut short is converted again, and written once"
   })
 }
 
+// The crew puts the campaign away, and makes an empty folder for the next one.
+fn replace_folder() {
+  io.rename("camp", "last-season")
+  io.make_folders("camp")
+}
+
+test "a folder that's replaced during a conversion doesn't get the old one's results" {
+  with_campaign(() => {
+    write_file("camp/day1.csv", observations)
+    fail_calls(1)
+    command = start_command(arguments)
+    wait(2.5s)
+    replace_folder()
+    expect command.wait_for_exit(10s) == 1
+    expect io.list_names("camp") == []
+  })
+}
+
+test "a folder that's replaced as the command starts isn't used without its lock" {
+  with_campaign(() => {
+    write_file("office/published.csv", "benchmark,height\nA,1\n")
+    set_disk_fault(:stalled("office/published.csv"))
+    command = start_command(arguments.replace("camp/published", "office/published"))
+    wait(1s)
+    replace_folder()
+    set_disk_fault(:ok)
+    wait(10s)
+    expect command.exit_code() == 1
+  })
+}
+
 test "a grid module that keeps failing ends the command, and leaves the file for the next run" {
   with_campaign(() => {
     write_file("camp/day1.csv", observations)
