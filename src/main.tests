@@ -679,6 +679,39 @@ test "a folder that's replaced as the command starts isn't used without its lock
   })
 }
 
+const last_file_operation = 80
+
+test "whenever the folder is replaced, the new one has one command, and only its own results" {
+  with_campaign(() => {
+    io.rename("camp/published.csv", "published.csv")
+    options = arguments.replace("camp/published", "published")
+    write_file("camp/day1.csv", observations)
+    operation = each(1..=last_file_operation)
+    (first, replaced) = sim.pause_at_file_operation(
+      operation,
+      1m,
+      () => {
+        command = start_command(options)
+        wait(3s)
+        command
+      },
+      _ => {
+        replace_folder()
+        write_file("camp/day1.csv", Contents.only_a.part_of(observations))
+      },
+    )
+
+    // The last run shows that no operation was left out.
+    if operation == last_file_operation { expect replaced is none }
+    if replaced is none { return }
+
+    second = start_command(options)
+    wait(10s)
+    expect [first, second].count(command => command.exit_code() is none) == 1
+    expect read_file("camp/results/day1.csv") == Contents.only_a.part_of(expected)
+  })
+}
+
 test "a grid module that keeps failing ends the command, and leaves the file for the next run" {
   with_campaign(() => {
     write_file("camp/day1.csv", observations)
