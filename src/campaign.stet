@@ -7,7 +7,14 @@ import tasks
 import ./inputs { Observation }
 import ./results { Reference, Row }
 
-pub data Campaign { folder: Path, published_file: Path, reference: Reference }
+pub data Campaign {
+  folder: Path,
+  // The folder that this run locked. Results are only saved through this, since the path may come
+  // to lead to another campaign.
+  locked: io.Folder,
+  published_file: Path,
+  reference: Reference,
+}
 
 pub type Outcome =
   | written(List<Row>)
@@ -54,20 +61,27 @@ spec fn Campaign.converted(self, contents: [u8], text: [u8]) -> Bool {
   }
 }
 
+spec fn Campaign.is_subfolder(self, folder: io.Folder) -> Bool {
+  any io.Folder.subfolder(parent, _) returned opened {
+    identical(parent, @locked) and identical(opened, folder)
+  }
+}
+
 // Converts an observation file and writes its results, unless it has some already. `settled` is how
 // the file looked when it was found to be complete.
 pub fn Campaign.process(self, name: Str, settled: io.Stat) -> Outcome {
-  claim io.save_new.calls.size <= 1
-  claim if succeeds { (result is :written(_)) == (io.save_new returned _) }
+  claim io.Folder.save_new.calls.size <= 1
+  claim if succeeds { (result is :written(_)) == (io.Folder.save_new returned _) }
 
   // A file is only passed over for good if something already has its results' name.
   claim if succeeds and result is :already_written | :outdated {
     any io.exists(path) returned true { path == @results_file(name) }
   }
 
-  // What's saved is the conversion of that file, and it goes under the same name.
-  claim before io.save_new(path, text, _) {
-    path == @results_file(name) and any io.read(from, _) returned contents {
+  // What's saved is the conversion of that file, and it goes under the same name, below the folder
+  // that was locked.
+  claim before io.Folder.save_new(into, path, text, _, _) {
+    @is_subfolder(into) and path == name and any io.read(from, _) returned contents {
       from == @file(name) and @converted(contents, text)
     }
   }
@@ -85,9 +99,15 @@ pub fn Campaign.process(self, name: Str, settled: io.Stat) -> Outcome {
     return if io.read(results_file) == text.bytes { :already_written } else { :outdated }
   }
 
-  io.make_folders("{@folder}/results")
-  io.save_new(results_file, text)
+  @open_results().save_new(name, text)
   :written(rows)
+}
+
+// Makes results/ if it's missing. It may be a link, which a Folder won't follow by itself.
+fn Campaign.open_results(self) -> io.Folder {
+  below = file_details.resolve_inside_text(@folder, "results", :follow)
+  @locked.make_folders(below)
+  @locked.subfolder(below)
 }
 
 // An attempt writes nothing, so one that a crash of the grid module cuts short can just start over.

@@ -13,10 +13,17 @@ import ./runner
 import ./units { Height, Tolerance }
 
 // `save_new` only writes a whole file under a free name, so nothing is ever replaced or removed.
-claim never uses files except [files.read, io.lock, io.make_folders, io.save_new]
+claim never uses files except [
+  files.read,
+  io.Folder.open_to_edit,
+  io.Folder.lock,
+  io.Folder.make_folders,
+  io.Folder.subfolder,
+  io.Folder.save_new,
+]
 
 // Nothing is saved but results, which `Campaign.process` has its own claims about.
-claim never uses io.save_new except [Campaign.process]
+claim never uses io.Folder.save_new except [Campaign.process]
 
 // There's no other way to load a grid than the one call in `run`.
 claim never uses Grids.load except [Geoid.load]
@@ -67,7 +74,8 @@ fn run(options: Options) -> u8 {
   folder = options.campaign.path()
 
   // A second copy might have another grid or tolerance, and the results would be a mix.
-  _lock = io.lock("{folder}/", 0s) catch io.Error { reason: :busy, .. } {
+  locked = io.Folder.open_to_edit(folder)
+  _lock = locked.lock(0s) catch io.Error { reason: :busy, .. } {
     return io.report(1, "heights: {options.campaign}: another copy is using this folder")
   }
 
@@ -81,7 +89,7 @@ fn run(options: Options) -> u8 {
   }
 
   reference = Reference { geoid, published, tolerance: options.tolerance }
-  campaign = Campaign { folder, published_file, reference }
+  campaign = Campaign { folder, locked, published_file, reference }
   runner.run(campaign) catch GridLost(lost) {
     return io.report(1, "heights: the grid module keeps failing, so {lost.name} isn't converted")
   }

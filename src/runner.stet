@@ -40,7 +40,7 @@ type Runner {
 
 // Runs until the folder can't be watched any longer, or the grid is lost.
 pub fn run(campaign: Campaign) {
-  folder = io.stat(campaign.folder) else fail io.error(campaign.folder, :missing)
+  folder = campaign.locked.stat() else fail io.error(campaign.folder, :missing)
 
   // The watch begins before the first listing, so that no file can arrive unseen between the two.
   var watch = file_watch.watch_tree_filtered(campaign.folder, [], is_subfolder)

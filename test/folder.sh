@@ -29,6 +29,12 @@ observations > camp/diverted.csv
 expect_denied diverted.csv
 test -z "$(ls -A outside/results)"
 rm camp/results camp/diverted.csv
+
+# One that stays inside will do.
+ln -s kept camp/results
+observations > camp/redirected.csv
+expect_converted redirected.csv
+rm camp/results
 mv camp/kept camp/results
 
 # Any name will do, even the longest, or one that isn't UTF-8.
