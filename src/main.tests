@@ -81,6 +81,24 @@ test "the published heights are read once, at the start" {
   })
 }
 
+// Starts the command with its published heights outside the campaign folder.
+fn start_from_office() -> HostProcess {
+  io.make_folders("office")
+  io.rename("camp/published.csv", "office/published.csv")
+  start_command(arguments.replace("camp/published", "office/published"))
+}
+
+test "files are still converted when the published heights are out of reach" {
+  with_campaign(() => {
+    command = start_from_office()
+    wait(1s)
+    main_host().edit_disk(disk => { disk.denied = ["office/published.csv"] })
+    write_file("camp/day1.csv", observations)
+    wait(5s)
+    expect said(command) == converted
+  })
+}
+
 test "a file that arrives in pieces is converted when it's complete" {
   with_campaign(() => {
     command = start_command(arguments)
