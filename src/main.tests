@@ -99,6 +99,30 @@ test "files are still converted when the published heights are out of reach" {
   })
 }
 
+type Mishap = edited | removed | denied | hung | looped
+
+test "once it has started, the command needs nothing from the published heights' folder" {
+  with_campaign(() => {
+    command = start_from_office()
+    wait(1s)
+    match each(Mishap.all) {
+      :edited => write_file("office/published.csv", observations)
+      :removed => io.remove_tree("office")
+      :denied => main_host().edit_disk(disk => { disk.denied = ["office", "office/published.csv"] })
+      :hung => set_disk_fault(:stalled("office"))
+      :looped => {
+        remove_file("office/published.csv")
+        file_details.make_symlink("published.csv", "office/published.csv")
+      }
+    }
+
+    write_file("camp/day1.csv", observations)
+    expect_results_in(2s)
+    wait(5m)
+    expect said(command) == converted
+  })
+}
+
 test "a file that arrives in pieces is converted when it's complete" {
   with_campaign(() => {
     command = start_command(arguments)
