@@ -21,7 +21,7 @@
 - A grid doesn't wrap around. A global one has to repeat its first column at the end, or points in that last gap are refused.
 - CSV is UTF-8, with commas. Columns are found by name, in any order or case, and other columns, blank rows and spaces around a value are ignored. It's a mistake to repeat a column that's used, to have more or fewer cells in a row than in the header, or to put a space outside a value's quotes.
 - Benchmark names have to match exactly, including case. A benchmark may be observed many times, but published only once.
-- The published heights are read once, at the start. Their file may be in the campaign folder.
+- The published heights are read once, at the start. Their file may be in the campaign folder, and the names that it has there at the start are never taken for observations.
 - Subfolders, and names that begin with `.` or `~$`, are ignored. A file with no observations gets no results.
 - Linux only says whether a file is open if it's on a local disk and belongs to the command's user, or the command is root. Any other file counts as open from a write that the command saw until the next close, and the command says that it's waiting. One whose writes it didn't see, as from before its start, only has to stay the same.
 - A file that changes as it's read has to stay the same for two seconds again.

@@ -12,7 +12,8 @@ pub data Campaign {
   // The folder that this run locked. Results are only saved through this, since the path may come
   // to lead to another campaign.
   locked: io.Folder,
-  published_file: Path,
+  // The crew may keep the published heights in the folder too, under these names.
+  published_names: List<Text>,
   reference: Reference,
 }
 
@@ -38,12 +39,19 @@ fn is_observation_name(name: Str) -> Bool {
 pub fn Campaign.file(self, name: Str) -> Path { "{@folder}/{name}" }
 fn Campaign.results_file(self, name: Str) -> Path { "{@folder}/results/{name}" }
 
-// Returns none unless there's an observation file of that name. The crew may keep the published
-// heights in the campaign folder too.
+// Returns the names that a file has in the folder. One that can't be looked at is left out, so it's
+// taken for an observation file, and the crew hears what's wrong with it.
+pub fn names_of(file: Path, folder: Path) -> List<Text> {
+  io.list_names(folder).filter(name => {
+    is_observation_name(name) and (io.is_same_file("{folder}/{name}", file) catch _ { false })
+  })
+}
+
+// Returns none unless there's an observation file of that name.
 pub fn Campaign.stat_observation_file(self, name: Str) -> io.Stat? {
-  if not is_observation_name(name) { return none }
+  if not is_observation_name(name) or @published_names.has(name) { return none }
   stat = try io.stat(@file(name))
-  if stat.kind is :file and not io.is_same_file(@file(name), @published_file) { stat } else { none }
+  if stat.kind is :file { stat } else { none }
 }
 
 // Whether any program has the file open for writing. Returns none if the system can't say, as for

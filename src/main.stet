@@ -4,7 +4,7 @@
 import cli
 import grants
 import io
-import ./campaign { Campaign, GridLost }
+import ./campaign { Campaign, GridLost, names_of }
 import ./geoid { Geoid }
 import ./grid { Grids }
 import ./inputs { Mistake }
@@ -89,7 +89,8 @@ fn run(options: Options) -> u8 {
   }
 
   reference = Reference { geoid, published, tolerance: options.tolerance }
-  campaign = Campaign { folder, locked, published_file, reference }
+  published_names = names_of(published_file, folder)
+  campaign = Campaign { folder, locked, published_names, reference }
   runner.run(campaign) catch GridLost(lost) {
     return io.report(1, "heights: the grid module keeps failing, so {lost.name} isn't converted")
   }

@@ -109,7 +109,7 @@ test "once it has started, the command needs nothing from the published heights'
       :edited => write_file("office/published.csv", observations)
       :removed => io.remove_tree("office")
       :denied => main_host().edit_disk(disk => { disk.denied = ["office", "office/published.csv"] })
-      :hung => set_disk_fault(:stalled("office"))
+      :hung => set_disk_fault(:stalled("office"), optional: true)  // Nothing should meet it.
       :looped => {
         remove_file("office/published.csv")
         file_details.make_symlink("published.csv", "office/published.csv")
