@@ -17,6 +17,15 @@ test "columns are found by name, whatever else a spreadsheet adds" {
   ]
 }
 
+// A name that's pasted from a web page often brings a no-break space with it.
+test "any kind of space around a value or a column's name is ignored" {
+  space = each(" ", "\t", "\u{a0}", "\u{2009}", "\u{202f}", "\u{3000}")
+  expect read_published("benchmark,height\n{space}A{space},1\n").keys() == ["A"]
+  expect read_observations("{space}{header}A{space},{space}40,-105{space},{space}1{space}\n")
+    == read_observations("{header}A,40,-105,1\n")
+  expect mistake_of("{header}{space},40,-105,1\n") == "line 2: the benchmark has no name"
+}
+
 test "a blank row is ignored, wherever it is and however it's written" {
   blank = each("\n", "\r\n", "  \n", "\t\n", ",\n", ",,,\n", " , ,,,,\n")
   row = "A,40,-105,1\n"
