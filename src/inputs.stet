@@ -1,5 +1,6 @@
 // Reads the crew's CSV files: observations, and the benchmarks' published heights.
 import csv
+import unicode
 import ./units { Height, Position }
 
 pub data Observation { benchmark: Text, position: Position, ellipsoidal_height: Height }
@@ -52,7 +53,12 @@ type Row { line: Size, cells: [Text], names: [Text] }
 fn for_each_row(bytes: [u8], columns: [Str], visit: fn(Row) fails Mistake) {
   text = bytes.utf8() else fail Mistake { message: "it isn't UTF-8 text" }
   var reader = csv.reader(text, ',')
-  names = if next_row(edit reader) { reader.row.map(name => name.trim().lower_ascii()) } else { [] }
+  names = if next_row(edit reader) {
+    reader.row.map(name => unicode.trim(name).lower_ascii())
+  } else {
+    []
+  }
+
   for column in columns {
     match names.count(name => name == column) {
       0 => fail Mistake { message: "it has no {column} column" }
@@ -83,7 +89,7 @@ fn next_row(edit reader: csv.Reader) -> Bool {
 fn cell(row: Row, column: Str) -> Str {
   index =
     row.names.find_where(name => name == column) else panic("for_each_row has found each column")
-  row.cells[index].trim()
+  unicode.trim(row.cells[index])
 }
 
 fn benchmark_in(row: Row) -> Text {
