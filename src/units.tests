@@ -18,6 +18,10 @@ test "a number with an exponent is rounded too" {
   expect read_height("+.00005") == 0.0001 and read_height("1e999") is none
 }
 
+test "an exponent may have four digits, as some Fortran prints" {
+  expect read_height("1.6005E+0003") == 1600.5
+}
+
 type Micrometres = Int where -99_999_000_000 <= it <= 99_999_000_000
 type Shift = Int where 0 <= it <= 12
 
