@@ -33,6 +33,27 @@ test "a number is rounded the same wherever its point is" (length: Micrometres, 
   expect read_height("{sign}{digits[..shift]}.{digits[shift..]}e{6 - shift}") == nearest
 }
 
+type Zeros = Int where 0 <= it <= 25
+
+test "a height reads the same however it's spelled" (
+  height: Height,
+  leading: Zeros,
+  trailing: Zeros,
+  places: Zeros,
+  exponent_width: Zeros,
+) {
+  digits = "0".repeat(leading) + "{height.units.abs()}" + "0".repeat(trailing)
+  point = max(digits.size - places, 0)
+  exponent = digits.size - point - trailing - 4
+  mantissa = "{sign_of(height.units)}{digits[..point]}.{digits[point..]}"
+  expect read_height("{mantissa}E{sign_of(exponent)}{exponent.abs().zero_pad(exponent_width)}")
+    == height
+}
+
+fn sign_of(number: Int) -> Str {
+  if number < 0 { "-" } else { "+" }
+}
+
 test "what isn't a number is refused" {
   text = each("", ".", "-", "NaN", "inf", "1,5", "12 m", "1.00001x", "1.2.00001", "1e1.00001")
   expect read_height(text) is none
