@@ -32,13 +32,13 @@ fn read_rounded<D: Decimal>(text: Str) -> D? {
   digits = "{whole}{fraction else ""}"
   if digits.is_empty() or not digits.bytes.all(byte => byte.is_digit()) { return none }
 
-  // This many digits count whole units. If they all do, `D.read` found the number too large.
+  // This many digits count whole units, and the next decides the rounding.
   kept = whole.size + exponent + D.places
-  if kept >= digits.size { return none }
   if kept < 0 { return D.units(0) }
 
-  truncated = try "0{digits.first_bytes(kept)}".to_int()
-  rounded = if digits[kept] < '5' { truncated } else { try truncated.checked_add(1) }
+  padded = digits.pad_end(kept + 1, '0')
+  truncated = try "0{padded.first_bytes(kept)}".to_int()
+  rounded = if padded[kept] < '5' { truncated } else { try truncated.checked_add(1) }
   D.units(if is_negative { -rounded } else { rounded })
 }
 
