@@ -12,6 +12,10 @@ pub type Geoid { grid: Grid, pub readonly edges: Bounds }
 
 // If the Rust module crashes, the call in progress panics, and the next one reloads the file.
 pub fn Geoid.load(file: grants.Readable) -> Geoid {
+  // The Rust module is asked for one grid, from this file.
+  claim Grids.load.calls.size <= 1
+  claim before Grids.load(from, _) { identical(from, file) }
+
   // The edges, which decide what's refused, are the ones that the Rust module reported.
   claim if succeeds {
     any Grids.edges(_) returned edges { edges == result.edges }

@@ -68,9 +68,6 @@ Options is cli.Cli {
 }
 
 fn run(options: Options) -> u8 {
-  // A run never changes to another grid, or to other published heights.
-  claim Geoid.load.calls.size <= 1 and inputs.read_published.calls.size <= 1
-
   folder = options.campaign.path()
 
   // A second copy might have another grid or tolerance, and the results would be a mix.
@@ -99,6 +96,9 @@ fn run(options: Options) -> u8 {
 }
 
 fn main() -> u8 {
+  // A run never changes to another grid, or to other published heights.
+  claim Geoid.load.calls.size <= 1 and inputs.read_published.calls.size <= 1
+
   options = cli.read<Options>("heights") catch e { return cli.report(e) }
   run(options) catch e { io.report(1, "heights: {e}") }
 }
