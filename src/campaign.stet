@@ -36,7 +36,7 @@ fn is_observation_name(name: Str) -> Bool {
   name.lower_ascii().ends_with(".csv") and not name.starts_with(".") and not name.starts_with("~$")
 }
 
-pub fn Campaign.file(self, name: Str) -> Path { "{@folder}/{name}" }
+fn Campaign.file(self, name: Str) -> Path { "{@folder}/{name}" }
 fn Campaign.results_file(self, name: Str) -> Path { "{@folder}/results/{name}" }
 
 // Returns the names that a file has in the folder. One that can't be looked at is left out, so it's
