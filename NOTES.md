@@ -1,15 +1,9 @@
 # Notes
 
 ## Open questions
-- **Is a point exactly on the grid's edge converted?** It is, since the cell just inside the edge holds it and needs no node beyond. A billionth of a degree further out, it's refused.
-- **What if an observation file changes after its results were written?** "Exactly once" wins. The results stay as they are, and the command says that they no longer match. To convert the file again, give it a new name, since results go by name and a renamed file counts as a new one. A run with another grid, tolerance or published heights treats the earlier results that differ in the same way.
-- **Which file formats?** The spec names none. The grid is in the ASCII format that the US National Geodetic Survey (NGS) publishes, and the other files are CSV. No real NGS file or receiver's export has been tried, so please supply one of each.
 - **Should a file whose last line has no line break be refused?** It's converted, since editors save files that way. But a transfer that breaks in the last number looks the same, and a height of 100 that's cut to 10 is then written for good. Refusing would catch nearly every broken transfer, and the crew would have to end hand-made files with a line break.
-- **Should a benchmark that isn't published count as a mistake?** It gets a height and the status `unpublished`, and is never flagged. So does a name with a typo or an invisible character, and every name if the published file has only its header. The command could refuse such a file, or refuse to start with no published heights.
-- **Should the grid module be given a time limit?** It has none. If it hangs and doesn't crash, the command waits with no message, and converts nothing. With a limit it could exit, but a large grid on a slow disk might not load.
-- **Should more grids be accepted?** One across Greenwich has to start at a negative longitude, since one that runs past 360 is refused. A global one has to repeat its first column at the end, or points in that last gap are refused. Longitudes could wrap around in both cases.
+- **Should a published file with no benchmarks be refused?** With only its header, every row is written as `unpublished`, and none is flagged.
 - **Do the crews' grids mark missing nodes with a value such as -88.8888?** Only values beyond 200 m are taken for no data, so that one would be interpolated like a real separation. A grid that has it could be refused.
-- **Should looser CSV be accepted?** A space outside a value's quotes, a quote in an unquoted value (`5" bolt`), or lines that end in a lone CR have the file refused, with the line. The reader could allow them, but a stray quote is often the only sign of a damaged row.
 
 ## Rules that must always hold
 1. A separation is never below the smallest of its four corner values, or above the largest.
@@ -20,18 +14,22 @@
 6. All the heights of a run come from the grid that it started with.
 
 ## Other rules
+- A point exactly on the grid's edge is converted. A billionth of a degree further out, it's refused.
 - A difference that equals the tolerance isn't flagged.
 - A separation that falls halfway between two tenths of a millimetre is rounded up. A number in a file may have an exponent, and is rounded as it's read, to 4 places for a length and 9 for an angle. The tolerance can have at most 4.
 - Heights are from -100,000 to 100,000 m, and longitudes from -360 to 360. A point and the grid needn't name a meridian the same way.
 - A grid is refused if it has a separation beyond 200 m either way, such as -999 for no data, or doesn't end with a line break.
+- A grid's longitudes don't wrap. One across Greenwich has to start at a negative longitude, since one that runs past 360 is refused. A global one has to repeat its first column at the end, or points in that last gap are refused.
 - The grid has to be a file, and not a pipe, with a path that's UTF-8.
-- CSV is UTF-8, with commas. Columns are found by name, in any order or case, and other columns, blank rows and spaces around a value, including no-break ones, are ignored. It's a mistake to repeat a column that's used, or to have more or fewer cells in a row than in the header.
+- CSV is UTF-8, with commas. Columns are found by name, in any order or case, and other columns, blank rows and spaces around a value, including no-break ones, are ignored. It's a mistake to repeat a column that's used, or to have more or fewer cells in a row than in the header. So is a space outside a value's quotes, a quote in an unquoted value (`5" bolt`), or a line that ends in a lone CR.
 - Benchmark names have to match exactly, including case. A benchmark may be observed many times, but published only once.
+- A name that isn't published gets a height and the status `unpublished`, and is never flagged, since crews also occupy new marks. So does a name with a typo or an invisible character.
 - The published heights are read once, at the start. Their file may be in the campaign folder, and the names that it has there at the start are never taken for observations.
 - Subfolders, and names that begin with `.` or `~$`, are ignored. A file with no observations gets no results.
 - Linux only says whether a file is open if it's on a local disk and belongs to the command's user, or the command is root. Any other file counts as open from a write that the command saw until the next close, and the command says that it's waiting. One whose writes it didn't see, as from before its start, only has to stay the same.
 - A file that changes as it's read has to stay the same for two seconds again.
 - A file that can't be read, or whose results can't be saved, is tried again every minute. That includes a symbolic link that leads out of the campaign folder, which is never followed.
+- A file that changes keeps its first results, and the command says that they no longer match. So it does for results that differ under another run's grid, tolerance or published heights. Results go by name, so a renamed file counts as a new one.
 - Results that were removed are written again at the next start, or when their observation file next changes or is touched.
 - The system doesn't report what another machine writes into a network folder, or what's written through a link's other name. The command looks for such changes every minute, and the file then has to stay the same for a minute. One that keeps the file's size and time isn't found until the next start.
 - Messages go to standard error. The exit code is 2 for a wrong command line. It's 1 if the grid or the published heights can't be read, another copy is using the folder, the folder goes away or is replaced (an idle command notices within five seconds), or the grid module fails five attempts at one file. It's 101 if the module crashes during the first load, or the process that restarts it is killed.

@@ -27,6 +27,8 @@ Heights and the tolerance are in metres. Angles are in decimal degrees, with nor
 
 **The grid** is in the US National Geodetic Survey's ASCII format. Its first line has the latitude and longitude of the south-west node, the spacing of the rows and of the columns, the number of rows and of columns, and a 1. The separations follow, with rows from south to north, each from west to east.
 
+The Rust module that reads the grid has no time limit. If it hangs and doesn't crash, the command waits with no message, and converts nothing.
+
 ## What's proved
 - **Separations.** Each row's separation is interpolated from four nodes that the Rust module gave for that row's point. It's between the smallest and largest of their values, and is their bilinear interpolation to the nearest tenth of a millimetre.
 - **Edges.** Each observation gets one row, in order, which has a height if the point is within the edges that the module reported, and none otherwise. Nothing is extrapolated.
