@@ -377,6 +377,24 @@ test "a file with a mistake is converted when it has been mended" {
   })
 }
 
+const cut_short = "it doesn't end with a line break, so it may have been cut short"
+
+test "a file that's cut short gets no results until the rest arrives" {
+  with_campaign(() => {
+    command = start_command(arguments)
+    write_file("camp/day1.csv", "{header}A,40,-106,100.0")
+    wait(5m)
+    expect read_file("camp/results/day1.csv") is none
+    expect said(command)
+      == "\"day1.csv\": not converted: {cut_short}. If it's complete, add a line break\n"
+
+    write_file("camp/day1.csv", "{header}A,40,-106,100.0875\n")
+    wait(5s)
+    results = read_file("camp/results/day1.csv") else panic("there are no results")
+    expect results.ends_with(",116.0875,116.0100,0.0775,exceeds_tolerance\n")
+  })
+}
+
 test "a file that changes later keeps its results, and the crew is told" {
   with_campaign(() => {
     command = start_command(arguments)
@@ -778,6 +796,31 @@ test "a command that can't start says why" {
     expect_refusal(arguments.replace("0.02 camp", "0.02 absent"), 1, "no such file")
     expect read_file("camp/results/day1.csv") is none
   })
+}
+
+test "published heights that are cut short are refused" {
+  published = each(
+    "benchmark,height\nA,116.01\nB,215",
+    "benchmark,height\r\nA,116.01\r\nB,215.7\r",
+    "benchmark,height\nA,116.01\nB",
+  )
+  expect_published_refused(published, cut_short)
+}
+
+fn expect_published_refused(published: Str, message: Str) {
+  with_campaign(() => {
+    write_file("camp/published.csv", published)
+    expect_nothing_converted(arguments, message)
+  })
+}
+
+// The command gives this reason and exits with 1, though a good file is waiting.
+fn expect_nothing_converted(options: Str, message: Str) {
+  write_file("camp/day1.csv", observations)
+  command = start_command(options)
+  wait(5s)
+  expect not io.exists("camp/results")
+  expect command.exit_code() == 1 and said(command).contains(message)
 }
 
 fn expect_refusal(command: Str, exit_code: Int, message: Str) {
