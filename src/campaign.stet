@@ -94,6 +94,11 @@ pub fn Campaign.process(self, name: Str, settled: io.Stat) -> Outcome {
     }
   }
 
+  // Nothing is saved from a file that stops in the middle of a line.
+  claim before io.Folder.save_new(_, _, text, _, _) {
+    any io.read(_, _) returned contents { @converted(contents, text) and contents.ends_with("\n") }
+  }
+
   // A writer may have come back since the caller looked, and left the file cut short for now.
   bytes = io.read(@file(name))
   if io.stat(@file(name)) != settled { return :unsettled }

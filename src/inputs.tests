@@ -109,6 +109,42 @@ test "each benchmark has one published height" {
   expect read_published("benchmark,height\nA,1.5\nA,1.5\n") fails Mistake { .. }
 }
 
+// A quoted line break doesn't end a row, and a cut can fall inside the Å.
+type Name = plain | quoted | two_lines | accented
+type Marks = List<(Name, Height)> where 1 <= it.size <= 4
+
+fn Name.cell(self, number: Int) -> Text {
+  match self {
+    :plain => "K{number}"
+    :quoted => "\"K{number}, \"\"reset\"\"\""
+    :two_lines => "\"K{number}\nreset\""
+    :accented => "Å{number}"
+  }
+}
+
+test "wherever a file is cut, it's refused, or has only whole rows" (marks: Marks, is_crlf: Bool) {
+  ending = if is_crlf { "\r\n" } else { "\n" }
+  var text = "benchmark,latitude,longitude,ellipsoidal_height,height{ending}"
+  var row_ends = List<Int>()
+  header_end = text.size
+  for number, (name, height) in marks {
+    text.add("{name.cell(number)},40,-105,{height},{height}{ending}")
+    row_ends.push(text.size)
+  }
+
+  for size in header_end + 1..=text.size {
+    sent = text.bytes[..size]
+    if row_ends.find(size) is some(last) {
+      heights = marks[..last + 1].map(mark => mark.1)
+      expect read_observations(sent).map(observation => observation.ellipsoidal_height) == heights
+      expect read_published(sent).values() == heights
+    } else {
+      expect read_observations(sent) fails Mistake { .. }
+      expect read_published(sent) fails Mistake { .. }
+    }
+  }
+}
+
 test "a damaged file is read or refused, and never panics" (position: u16, new_byte: u8?) {
   var bytes = copy "{header}\"A\",40.0000000001,-105.5,1600.12345\r\n".bytes
   index = Int(position) % bytes.size

@@ -38,10 +38,11 @@ claim before Reference.convert(reference, _) {
   }
 }
 
+// Whether these are the file's heights, and it didn't stop in the middle of a line.
 spec fn was_read(published: Map<Text, Height>, file: cli.File) -> Bool {
   any io.read(path, _) returned contents {
     path == file.path() and any inputs.read_published(parsed) returned heights {
-      parsed == contents and identical(heights, published)
+      parsed == contents and contents.ends_with("\n") and identical(heights, published)
     }
   }
 }
