@@ -150,4 +150,5 @@ test "a damaged file is read or refused, and never panics" (position: u16, new_b
   index = Int(position) % bytes.size
   if new_byte is some(byte) { bytes[index] = byte } else { bytes.truncate(index) }
   _ = mistake_of(bytes)
+  _ = mistake_of(concat([bytes, "\n"]))
 }

@@ -12,7 +12,11 @@ with scenarios
 
 const arguments = "--grid testdata/geoid.asc --published camp/published.csv --tolerance 0.02 camp"
 const header = "benchmark,latitude,longitude,ellipsoidal_height\n"
-const observations = "{header}A,40,-106,100\nB,40.25,-105.875,200\n"
+
+// The first part looks like a whole file, so it would get results if it were read too soon.
+const first_part = "{header}A,40,-106,100\n"
+const last_row = "B,40.25,-105.875,200\n"
+const observations = first_part + last_row
 
 const expected = """
   benchmark,latitude,longitude,ellipsoidal_height,separation,leveled_height,published_height,difference,status
@@ -165,9 +169,9 @@ fn expect_whole_after_stall(upload: Upload) {
     _ = start_command(arguments)
     wait(1s)
     file = upload.begin()
-    file.add(observations.trim_suffix("0\n"))
+    file.add(first_part)
     wait(10s)
-    file.add("0\n")
+    file.add(last_row)
     file.close()
     wait(5s)
     expect read_file("camp/results/day1.csv") == expected
@@ -215,7 +219,7 @@ test "an upload gets its results when it's closed, and never before" (
   steps: UploadSteps,
 ) {
   with_campaign(() => {
-    _ = start_command(arguments)
+    command = start_command(arguments)
     wait(1s)
     var file = upload.begin(), sent = 0
     for (step, pause) in steps {
@@ -240,6 +244,7 @@ test "an upload gets its results when it's closed, and never before" (
       }
 
       expect read_file("camp/results/day1.csv") is none
+      expect not said(command).contains("not converted")
     }
 
     file.add(observations[sent..])
@@ -291,7 +296,7 @@ fn write_unseen(path: Str, contents: Str) {
 
 test "a file that grows without the watch being told is left until it has settled" {
   with_campaign(() => {
-    write_file("camp/day1.csv", observations.trim_suffix("0\n"))
+    write_file("camp/day1.csv", first_part)
     _ = start_command(arguments)
     wait(1s)
     write_unseen("camp/day1.csv", observations)
@@ -302,12 +307,12 @@ test "a file that grows without the watch being told is left until it has settle
 // The file has settled, but a slow disk holds up the read, and meanwhile it's sent again.
 test "a file that changes as it's read is left until it has settled again" {
   with_campaign(() => {
-    write_file("camp/day1.csv", "{header}A,40,-106,100\n")
+    write_file("camp/day1.csv", "{header}{last_row}")
     command = start_command(arguments)
     wait(1s)
     set_disk_fault(:stalled("camp/day1.csv"))
     wait(2s)
-    write_unseen("camp/day1.csv", observations.trim_suffix("0\n"))
+    write_unseen("camp/day1.csv", first_part)
     set_disk_fault(:ok)
     wait(1s)
     write_unseen("camp/day1.csv", observations)

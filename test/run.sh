@@ -13,7 +13,7 @@ expect_converted early.csv
 
 # A file is left alone for as long as it's open, while those that are moved or linked in go ahead.
 exec 3> camp/open.csv
-observations | head -c -3 >&3
+observations >&3
 ln -s open.csv camp/alias.csv
 observations > moved && mv moved camp/moved.csv
 observations > linked && ln linked camp/linked.csv
@@ -22,7 +22,6 @@ expect_converted moved.csv
 expect_converted linked.csv
 test ! -e camp/results/open.csv
 test ! -e camp/results/alias.csv
-observations | tail -c 3 >&3
 exec 3>&-
 expect_converted open.csv
 expect_converted alias.csv
