@@ -1,7 +1,6 @@
 # Notes
 
 ## Open questions
-- **Should a file whose last line has no line break be refused?** It's converted, since editors save files that way. But a transfer that breaks in the last number looks the same, and a height of 100 that's cut to 10 is then written for good. Refusing would catch nearly every broken transfer, and the crew would have to end hand-made files with a line break.
 - **Should a published file with no benchmarks be refused?** With only its header, every row is written as `unpublished`, and none is flagged.
 - **Do the crews' grids mark missing nodes with a value such as -88.8888?** Only values beyond 200 m are taken for no data, so that one would be interpolated like a real separation. A grid that has it could be refused.
 
@@ -12,6 +11,7 @@
 4. A height is the ellipsoidal height minus the separation, and a difference is that height minus the published one, exactly, to the tenth of a millimetre.
 5. A benchmark is flagged when its difference exceeds the tolerance, in either direction, and only then.
 6. All the heights of a run come from the grid that it started with.
+7. Wherever a transfer breaks in the middle of a line, no height from that file is written or compared against.
 
 ## Other rules
 - A point exactly on the grid's edge is converted. A billionth of a degree further out, it's refused.
@@ -22,6 +22,7 @@
 - A grid's longitudes don't wrap. One across Greenwich has to start at a negative longitude, since one that runs past 360 is refused. A global one has to repeat its first column at the end, or points in that last gap are refused.
 - The grid has to be a file, and not a pipe, with a path that's UTF-8.
 - CSV is UTF-8, with commas. Columns are found by name, in any order or case, and other columns, blank rows and spaces around a value, including no-break ones, are ignored. It's a mistake to repeat a column that's used, or to have more or fewer cells in a row than in the header. So is a space outside a value's quotes, a quote in an unquoted value (`5" bolt`), or a line that ends in a lone CR.
+- A CSV file's missing line break is reported ahead of any other mistake, unless the file is empty or isn't UTF-8. One that's cut inside a character is reported as not UTF-8. Any results that the file already has stay as they are.
 - Benchmark names have to match exactly, including case. A benchmark may be observed many times, but published only once.
 - A name that isn't published gets a height and the status `unpublished`, and is never flagged, since crews also occupy new marks. So does a name with a typo or an invisible character.
 - The published heights are read once, at the start. Their file may be in the campaign folder, and the names that it has there at the start are never taken for observations.

@@ -23,7 +23,9 @@ Two seconds later, tmp/campaign/results/day1.csv holds:
 
 Heights and the tolerance are in metres. Angles are in decimal degrees, with north and east positive. The difference is the leveled height minus the published one.
 
-**Observation files** end in .csv, and are converted once they're closed and have stayed the same for two seconds. One that another machine writes into a network folder takes about two minutes. If a transfer may stall or break, use another name until it's complete. A file with a mistake gets a message and no results, and is converted when you mend it. Leave results/ in place, since it's also the record of what's done.
+**Observation files** end in .csv, and are converted once they're closed and have stayed the same for two seconds. One that another machine writes into a network folder takes about two minutes. A file with a mistake gets a message and no results, and is converted when you mend it. Leave results/ in place, since it's also the record of what's done.
+
+**A file that's cut short** is refused, so an observation file or a published file has to end with a line break, LF or CRLF. Add one if the file is complete. With such a published file, the command exits with 1 and converts nothing. But a transfer that breaks exactly at the end of a line looks like a whole file, and is used without its later rows. So if a transfer may stall or break, use another name until it's complete.
 
 **The grid** is in the US National Geodetic Survey's ASCII format. Its first line has the latitude and longitude of the south-west node, the spacing of the rows and of the columns, the number of rows and of columns, and a 1. The separations follow, with rows from south to north, each from west to east.
 
@@ -35,6 +37,7 @@ The Rust module that reads the grid has no time limit. If it hangs and doesn't c
 - **Heights and flags.** In each row, the leveled height is exactly the ellipsoidal height minus the separation, and the difference is exactly that minus the benchmark's published height. It's flagged when it exceeds the tolerance, and only then.
 - **Options.** Every file is converted with the tolerance on the command line, and with the published heights and the grid from the files that it names. A run asks for each of those two only once.
 - **What's saved.** The command saves nothing but results, and a results file is the CSV of all the rows for the observations that were read from the file of the same name.
+- **Cut files.** No results are saved from an observation file that doesn't end with a line break, and nothing is compared against a published file that doesn't.
 - **No second writing.** The command never replaces or removes a file. It only saves whole files under free names, so no results are written over.
 
 The proofs begin with the numbers that were read, and end with the rows that are handed to the CSV writer. They say what's in any results that are written, and not that some ever are.
@@ -45,6 +48,7 @@ The proofs begin with the numbers that were read, and end with the rows that are
 - That the Rust module reads the edges and the nodes' values correctly, and that the four nodes it gives are neighbors. It's compared with a model on made-up grids south of the equator, across it, Greenwich and the 180th meridian, and around the globe, and with exact fractions on a grid of 8.6 million nodes. No real NGS file has been tried.
 - That a run keeps to its grid when the file is edited, even if the module then crashes.
 - Reading and rounding numbers, reading and writing CSV, which way a half is rounded, and the counts in the summary.
+- That a file that's cut just after a line break inside quotes is refused too.
 - Which files are observations, and that results go in results/ in the folder that the run locked, even if another has taken its place.
 - That every file is noticed, even in a burst or when the system doesn't report it, is left until it's closed and has settled, and does get its results through crashes of the grid module, kills, power cuts and a full disk. Other users' files and network folders are only simulated.
 - That removed results are written again, that a second copy is kept out, and that the command stops if its folder goes away.

@@ -51,7 +51,17 @@ type Row { line: Size, cells: [Text], names: [Text] }
 // This reads the header itself, since `csv.named_reader` refuses what the crew's files may have: a
 // blank row that's short or above the header, and a repeated name among the other columns.
 fn for_each_row(bytes: [u8], columns: [Str], visit: fn(Row) fails Mistake) {
+  // An empty file is refused too, for lacking the first column.
+  claim if succeeds and not columns.is_empty() { bytes.ends_with("\n") }
+
   text = bytes.utf8() else fail Mistake { message: "it isn't UTF-8 text" }
+
+  // Nothing else would show that the last number has lost some of its digits.
+  if not bytes.is_empty() and not bytes.ends_with("\n") {
+    reason: LogLine = "it doesn't end with a line break, so it may have been cut short"
+    fail Mistake { message: "{reason}. If it's complete, add a line break" }
+  }
+
   var reader = csv.reader(text, ',')
   names = if next_row(edit reader) {
     reader.row.map(name => unicode.trim(name).lower_ascii())
@@ -59,7 +69,9 @@ fn for_each_row(bytes: [u8], columns: [Str], visit: fn(Row) fails Mistake) {
     []
   }
 
-  for column in columns {
+  for index, column in columns {
+    invariant index == 0 or not names.is_empty()
+
     match names.count(name => name == column) {
       0 => fail Mistake { message: "it has no {column} column" }
       1 => {}
@@ -80,6 +92,8 @@ fn for_each_row(bytes: [u8], columns: [Str], visit: fn(Row) fails Mistake) {
 // Moves to the next row that isn't blank, or returns false. A spreadsheet saves a row that was
 // cleared as a line of commas.
 fn next_row(edit reader: csv.Reader) -> Bool {
+  claim if succeeds and result { not (old reader).remaining().is_empty() }
+
   loop {
     has_row = reader.next() catch e { fail Mistake { message: "{e}" } }
     if not has_row or reader.row.any(value => not value.is_blank()) { return has_row }

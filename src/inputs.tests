@@ -31,7 +31,7 @@ test "a blank row is ignored, wherever it is and however it's written" {
   row = "A,40,-105,1\n"
   expect read_observations("{blank}{header}{blank}{row}{blank}{row}{blank}")
     == read_observations("{header}{row}{row}")
-  expect mistake_of("{blank}{header}{blank}A,40,-105,x").starts_with("line 4: ")
+  expect mistake_of("{blank}{header}{blank}A,40,-105,x\n").starts_with("line 4: ")
 }
 
 test "only a column that's used has to have a name of its own" {
@@ -49,8 +49,8 @@ test "a quote that isn't closed is a mistake, and doesn't hide the rows after it
 }
 
 test "a benchmark may be observed more than once" {
-  expect read_observations("{header}A,40,-105,1\nA,40,-105,2").size == 2
-  expect read_observations("{header}A,40,-105,1\nA,40,-105,1").size == 2
+  expect read_observations("{header}A,40,-105,1\nA,40,-105,2\n").size == 2
+  expect read_observations("{header}A,40,-105,1\nA,40,-105,1\n").size == 2
 }
 
 // Each position and height has its own benchmark, so a row that's lost, repeated or moved shows.
@@ -86,13 +86,13 @@ test "benchmarks whose names differ at all are different benchmarks" {
 
 test "a mistake is reported with its line" {
   good = "{header}A,40,-105,1\n"
-  expect mistake_of("{good}B,,,") == "line 3: latitude should be from -90 to 90 degrees"
-  expect mistake_of("{good} ,40,-105,1") == "line 3: the benchmark has no name"
-  expect mistake_of("{good}B,-105,40,1") == "line 3: latitude should be from -90 to 90 degrees"
-  expect mistake_of("{good}B,40,105W,1") == "line 3: longitude should be from -360 to 360 degrees"
-  expect mistake_of("{good}B,40,-105,")
+  expect mistake_of("{good}B,,,\n") == "line 3: latitude should be from -90 to 90 degrees"
+  expect mistake_of("{good} ,40,-105,1\n") == "line 3: the benchmark has no name"
+  expect mistake_of("{good}B,-105,40,1\n") == "line 3: latitude should be from -90 to 90 degrees"
+  expect mistake_of("{good}B,40,105W,1\n") == "line 3: longitude should be from -360 to 360 degrees"
+  expect mistake_of("{good}B,40,-105,\n")
     == "line 3: the height should be from -100000 to 100000 metres"
-  expect mistake_of("{good}B,40,-10").contains("line 3")
+  expect mistake_of("{good}B,40,-10\n").contains("line 3")
 }
 
 test "a file that isn't a list of observations is refused" {
@@ -100,6 +100,19 @@ test "a file that isn't a list of observations is refused" {
   expect mistake_of("benchmark,height\nA,1\n") == "it has no latitude column"
   expect mistake_of(header) == "it has no observations"
   expect mistake_of([0xff, 0xfe]) == "it isn't UTF-8 text"
+}
+
+test "a missing line break is reported ahead of any other mistake in a text" {
+  text = each(
+    "{header}A,40,-105,1\r",
+    "{header}A,40,-105,1\n ",
+    "{header}A,north,-105,1\nB,40,-105,1",
+    "{header}\"A",
+    "benchmark,lat",
+    "\u{feff}",
+  )
+  expect mistake_of(text).starts_with("it doesn't end with a line break")
+  expect read_published(text) fails e and "{e}" == mistake_of(text)
 }
 
 test "each benchmark has one published height" {

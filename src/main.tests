@@ -400,6 +400,22 @@ test "a file that's cut short gets no results until the rest arrives" {
   })
 }
 
+test "a file without a line break is converted when one is added, and keeps those results" {
+  with_campaign(() => {
+    command = start_command(arguments)
+    unended = observations.trim_suffix("\n")
+    write_file("camp/day1.csv", unended)
+    wait(5s)
+    write_file("camp/day1.csv", unended + each("\n", "\r\n"))
+    expect_results_in(2s)
+
+    write_file("camp/day1.csv", unended.trim_suffix("0"))
+    wait(5s)
+    expect read_file("camp/results/day1.csv") == expected
+    expect said(command).count(cut_short) == 2 and said(command).count(converted) == 1
+  })
+}
+
 test "a file that changes later keeps its results, and the crew is told" {
   with_campaign(() => {
     command = start_command(arguments)
