@@ -828,6 +828,13 @@ test "published heights that are cut short are refused" {
   expect_published_refused(published, cut_short)
 }
 
+test "a grid with a missing node is refused, with the first line that has one" {
+  with_campaign(() => {
+    grid = each("damaged/marked.asc", "damaged/marked-twice.asc")
+    expect_nothing_converted(arguments.replace("geoid.asc", grid), "line 3: a node has no data")
+  })
+}
+
 fn expect_published_refused(published: Str, message: Str) {
   with_campaign(() => {
     write_file("camp/published.csv", published)
