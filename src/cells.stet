@@ -13,13 +13,17 @@ pub fn Bounds.encloses(self, inner: Bounds) -> Bool {
   @south <= inner.south and inner.north <= @north and @west <= inner.west and inner.east <= @east
 }
 
+// The separation at a node. Some grids mark a node that has no data with -88.8888, though a point
+// between two nodes may really have that separation.
+pub type Node = Separation where it != -88.8888
+
 // Four neighboring nodes: where they are, and the separation at each.
 pub data Cell {
   bounds: Bounds,
-  south_west: Separation,
-  south_east: Separation,
-  north_west: Separation,
-  north_east: Separation,
+  south_west: Node,
+  south_east: Node,
+  north_west: Node,
+  north_east: Node,
 }
 
 pub spec fn Cell.smallest(self) -> Metres {

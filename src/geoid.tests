@@ -140,6 +140,14 @@ test "a global grid only covers its last gap if it repeats its first column" {
   expect from_world("globe-with-gap.asc").at(0, each(90.000000001, 135, 179.999999999)) is none
 }
 
+// This grid's south-west node is at -88.8888, -88.8888.
+test "only a node's own value can be the mark for no data" {
+  geoid = Geoid.load(grants.readable("testdata/near-mark.asc"))
+  expect geoid.at(-88.8888, -88.8888) == -88.8887 and geoid.at(-88.8888, -87.8888) == -88.8889
+  expect geoid.at(-87.8888, -88.8888) == 88.8888
+  expect geoid.at(-88.8888, -88.3888) == -88.8888
+}
+
 fn flat_cell(bounds: Bounds) -> Cell {
   Cell { bounds, south_west: 1, south_east: 1, north_west: 1, north_east: 1 }
 }
