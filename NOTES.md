@@ -2,7 +2,6 @@
 
 ## Open questions
 - **Should a published file with no benchmarks be refused?** With only its header, every row is written as `unpublished`, and none is flagged.
-- **Do the crews' grids mark missing nodes with a value such as -88.8888?** Only values beyond 200 m are taken for no data, so that one would be interpolated like a real separation. A grid that has it could be refused.
 
 ## Rules that must always hold
 1. A separation is never below the smallest of its four corner values, or above the largest.
@@ -12,13 +11,15 @@
 5. A benchmark is flagged when its difference exceeds the tolerance, in either direction, and only then.
 6. All the heights of a run come from the grid that it started with.
 7. Wherever a transfer breaks in the middle of a line, no height from that file is written or compared against.
+8. No height ever comes from a node that's marked -88.8888.
 
 ## Other rules
 - A point exactly on the grid's edge is converted. A billionth of a degree further out, it's refused.
 - A difference that equals the tolerance isn't flagged.
 - A separation that falls halfway between two tenths of a millimetre is rounded up. A number in a file may have an exponent, and is rounded as it's read, to 4 places for a length and 9 for an angle. The tolerance can have at most 4.
 - Heights are from -100,000 to 100,000 m, and longitudes from -360 to 360. A point and the grid needn't name a meridian the same way.
-- A grid is refused if it has a separation beyond 200 m either way, such as -999 for no data, or doesn't end with a line break.
+- A grid is refused if it has a separation beyond 200 m either way, such as -999 for no data, or doesn't end with a line break. Only its first mistake is reported.
+- A node is taken for -88.8888 once it's rounded, which goes by its first 16 digits or so. The header's numbers aren't nodes, and a point between nodes may have that separation.
 - A grid's longitudes don't wrap. One across Greenwich has to start at a negative longitude, since one that runs past 360 is refused. A global one has to repeat its first column at the end, or points in that last gap are refused.
 - The grid has to be a file, and not a pipe, with a path that's UTF-8.
 - CSV is UTF-8, with commas. Columns are found by name, in any order or case, and other columns, blank rows and spaces around a value, including no-break ones, are ignored. It's a mistake to repeat a column that's used, or to have more or fewer cells in a row than in the header. So is a space outside a value's quotes, a quote in an unquoted value (`5" bolt`), or a line that ends in a lone CR.

@@ -29,6 +29,8 @@ Heights and the tolerance are in metres. Angles are in decimal degrees, with nor
 
 **The grid** is in the US National Geodetic Survey's ASCII format. Its first line has the latitude and longitude of the south-west node, the spacing of the rows and of the columns, the number of rows and of columns, and a 1. The separations follow, with rows from south to north, each from west to east.
 
+A grid can't have missing nodes. If one is -88.8888 when rounded to four places, a common mark for no data, or is beyond 200 m either way, the command gives the first such line, exits with 1 and converts nothing. Any other mark within 200 m is taken for a separation.
+
 The Rust module that reads the grid has no time limit. If it hangs and doesn't crash, the command waits with no message, and converts nothing.
 
 ## What's proved
@@ -42,10 +44,11 @@ The Rust module that reads the grid has no time limit. If it hangs and doesn't c
 
 The proofs begin with the numbers that were read, and end with the rows that are handed to the CSV writer. They say what's in any results that are written, and not that some ever are.
 
-**Checked at run time.** The Rust module isn't proved, so the first two rest on a check of each answer: its four nodes surround the point and lie within the edges that it reported, and it only refuses a point outside them. The module itself refuses to reload after a crash if the grid file's checksum has changed. The limits in package.stet stop a symbolic link from leading out of the campaign folder.
+**Checked at run time.** The Rust module isn't proved, so the first two rest on a check of each answer: its four nodes surround the point and lie within the edges that it reported, and it only refuses a point outside them. Each answer is also checked to have no node of -88.8888. The module itself refuses to reload after a crash if the grid file's checksum has changed. The limits in package.stet stop a symbolic link from leading out of the campaign folder.
 
 **Only tested.**
 - That the Rust module reads the edges and the nodes' values correctly, and that the four nodes it gives are neighbors. It's compared with a model on made-up grids south of the equator, across it, Greenwich and the 180th meridian, and around the globe, and with exact fractions on a grid of 8.6 million nodes. No real NGS file has been tried.
+- That a grid with a missing node is refused at the start, however the mark is spelled.
 - That a run keeps to its grid when the file is edited, even if the module then crashes.
 - Reading and rounding numbers, reading and writing CSV, which way a half is rounded, and the counts in the summary.
 - That a file that's cut just after a line break inside quotes is refused too.

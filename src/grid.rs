@@ -17,6 +17,9 @@ const MAX_LATITUDE: f64 = 90.0;
 const MAX_LONGITUDE: f64 = 360.0;
 const MAX_SEPARATION: f64 = 200.0;
 
+/// A common mark for a node with no data, -88.8888 m. `Node` in cells.stet leaves it out.
+const NO_DATA: i32 = -888_888;
+
 pub fn checksum(file: &str) -> Result<u64, Box<dyn Error>> {
     Ok(hash(&std::fs::read_to_string(file)?))
 }
@@ -87,9 +90,13 @@ impl Grid {
         let mut separations = Vec::new();
         for (line, number) in lines.zip(2u64..) {
             for word in line.split_ascii_whitespace() {
-                separations.push(parse_separation(word).ok_or_else(|| {
+                let separation = parse_separation(word).ok_or_else(|| {
                     format!("line {number}: a separation should be from -200 to 200 metres")
-                })?);
+                })?;
+                if separation == NO_DATA {
+                    return Err(format!("line {number}: a node has no data (-88.8888)"));
+                }
+                separations.push(separation);
             }
         }
 
