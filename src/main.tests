@@ -828,6 +828,15 @@ test "published heights that are cut short are refused" {
   expect_published_refused(published, cut_short)
 }
 
+test "a published file with no benchmarks is refused" {
+  published = each("benchmark,height\n", "benchmark,height\n,\n\n", "\r\nbenchmark,height\r\n \r\n")
+  expect_published_refused(published, "it has no benchmarks")
+}
+
+test "an empty published file is refused for its header" {
+  expect_published_refused("", "it has no benchmark column")
+}
+
 test "a grid with a missing node is refused, with the first line that has one" {
   with_campaign(() => {
     grid = each("damaged/marked.asc", "damaged/marked-twice.asc")
