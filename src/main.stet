@@ -38,6 +38,9 @@ claim before Reference.convert(reference, _) {
   }
 }
 
+// Nothing is converted without a published height to compare against.
+claim before Reference.convert(reference, _) { not reference.published.is_empty() }
+
 // Whether these are the file's heights, and it didn't stop in the middle of a line.
 spec fn was_read(published: Map<Text, Height>, file: cli.File) -> Bool {
   any io.read(path, _) returned contents {
