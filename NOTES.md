@@ -1,7 +1,7 @@
 # Notes
 
 ## Open questions
-- **Should a published file with no benchmarks be refused?** With only its header, every row is written as `unpublished`, and none is flagged.
+None.
 
 ## Rules that must always hold
 1. A separation is never below the smallest of its four corner values, or above the largest.
@@ -26,6 +26,7 @@
 - A CSV file's missing line break is reported ahead of any other mistake, unless the file is empty or isn't UTF-8. One that's cut inside a character is reported as not UTF-8. Any results that the file already has stay as they are.
 - Benchmark names have to match exactly, including case. A benchmark may be observed many times, but published only once.
 - A name that isn't published gets a height and the status `unpublished`, and is never flagged, since crews also occupy new marks. So does a name with a typo or an invisible character.
+- A published file with no benchmarks is refused. Blank rows don't count.
 - The published heights are read once, at the start. Their file may be in the campaign folder, and the names that it has there at the start are never taken for observations.
 - Subfolders, and names that begin with `.` or `~$`, are ignored. A file with no observations gets no results.
 - Linux only says whether a file is open if it's on a local disk and belongs to the command's user, or the command is root. Any other file counts as open from a write that the command saw until the next close, and the command says that it's waiting. One whose writes it didn't see, as from before its start, only has to stay the same.
@@ -34,4 +35,4 @@
 - A file that changes keeps its first results, and the command says that they no longer match. So it does for results that differ under another run's grid, tolerance or published heights. Results go by name, so a renamed file counts as a new one.
 - Results that were removed are written again at the next start, or when their observation file next changes or is touched.
 - The system doesn't report what another machine writes into a network folder, or what's written through a link's other name. The command looks for such changes every minute, and the file then has to stay the same for a minute. One that keeps the file's size and time isn't found until the next start.
-- Messages go to standard error. The exit code is 2 for a wrong command line. It's 1 if the grid or the published heights can't be read, another copy is using the folder, the folder goes away or is replaced (an idle command notices within five seconds), or the grid module fails five attempts at one file. It's 101 if the module crashes during the first load, or the process that restarts it is killed.
+- Messages go to standard error. The exit code is 2 for a wrong command line. It's 1 if the grid or the published heights can't be read or are refused, another copy is using the folder, the folder goes away or is replaced (an idle command notices within five seconds), or the grid module fails five attempts at one file. It's 101 if the module crashes during the first load, or the process that restarts it is killed.

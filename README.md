@@ -37,7 +37,7 @@ The Rust module that reads the grid has no time limit. If it hangs and doesn't c
 - **Separations.** Each row's separation is interpolated from four nodes that the Rust module gave for that row's point. It's between the smallest and largest of their values, and is their bilinear interpolation to the nearest tenth of a millimetre.
 - **Edges.** Each observation gets one row, in order, which has a height if the point is within the edges that the module reported, and none otherwise. Nothing is extrapolated.
 - **Heights and flags.** In each row, the leveled height is exactly the ellipsoidal height minus the separation, and the difference is exactly that minus the benchmark's published height. It's flagged when it exceeds the tolerance, and only then.
-- **Options.** Every file is converted with the tolerance on the command line, and with the published heights and the grid from the files that it names. A run asks for each of those two only once.
+- **Options.** Every file is converted with the tolerance on the command line, and with the published heights and the grid from the files that it names. A run asks for each of those two only once, and converts nothing unless it has at least one published height.
 - **What's saved.** The command saves nothing but results, and a results file is the CSV of all the rows for the observations that were read from the file of the same name.
 - **Cut files.** No results are saved from an observation file that doesn't end with a line break, and nothing is compared against a published file that doesn't.
 - **No second writing.** The command never replaces or removes a file. It only saves whole files under free names, so no results are written over.

@@ -42,6 +42,7 @@ pub fn read_published(bytes: [u8]) -> Map<Text, Height> {
     heights[benchmark] = height_in(row, "height")
   })
 
+  if heights.is_empty() { fail Mistake { message: "it has no benchmarks" } }
   heights
 }
 

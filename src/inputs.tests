@@ -76,7 +76,11 @@ test "published heights read back as they were written" (heights: List<Height>) 
     text.add("{height},bm {index}\n")
   }
 
-  expect read_published(text) == written
+  if heights.is_empty() {
+    expect read_published(text) fails e and "{e}" == "it has no benchmarks"
+  } else {
+    expect read_published(text) == written
+  }
 }
 
 test "benchmarks whose names differ at all are different benchmarks" {

@@ -39,7 +39,11 @@ claim before Reference.convert(reference, _) {
 }
 
 // Nothing is converted without a published height to compare against.
-claim before Reference.convert(reference, _) { not reference.published.is_empty() }
+claim before Reference.convert(reference, _) {
+  any inputs.read_published(_) returned heights {
+    identical(heights, reference.published) and not heights.is_empty()
+  }
+}
 
 // Whether these are the file's heights, and it didn't stop in the middle of a line.
 spec fn was_read(published: Map<Text, Height>, file: cli.File) -> Bool {
