@@ -25,7 +25,7 @@ Heights and the tolerance are in metres. Angles are in decimal degrees, with nor
 
 **Observation files** end in .csv, and are converted once they're closed and have stayed the same for two seconds. One that another machine writes into a network folder takes about two minutes. A file with a mistake gets a message and no results, and is converted when you mend it. Leave results/ in place, since it's also the record of what's done.
 
-**A file that's cut short** is refused, so an observation file or a published file has to end with a line break, LF or CRLF. Add one if the file is complete. With such a published file, the command exits with 1 and converts nothing. But a transfer that breaks exactly at the end of a line looks like a whole file, and is used without its later rows. So if a transfer may stall or break, use another name until it's complete.
+**Every observation file and published file has to end with a line break,** LF or CRLF, or it's refused, since it may have been cut short. Add one if the file is complete. If the published file is refused, the command exits with 1 and converts nothing. A transfer that breaks exactly at the end of a line looks like a whole file, and is used without its later rows. So if a transfer may stall or break, use another name until it's complete.
 
 **The grid** is in the US National Geodetic Survey's ASCII format. Its first line has the latitude and longitude of the south-west node, the spacing of the rows and of the columns, the number of rows and of columns, and a 1. The separations follow, with rows from south to north, each from west to east.
 
@@ -42,7 +42,7 @@ The Rust module that reads the grid has no time limit. If it hangs and doesn't c
 - **Cut files.** No results are saved from an observation file that doesn't end with a line break, and nothing is compared against a published file that doesn't.
 - **No second writing.** The command never replaces or removes a file. It only saves whole files under free names, so no results are written over.
 
-The proofs begin with the numbers that were read, and end with the rows that are handed to the CSV writer. They say what's in any results that are written, and not that some ever are.
+Apart from that last line break, the proofs begin with the numbers that were read, and end with the rows that are handed to the CSV writer. They say what's in any results that are written, and not that some ever are.
 
 **Checked at run time.** The Rust module isn't proved, so the first two rest on a check of each answer: its four nodes surround the point and lie within the edges that it reported, and it only refuses a point outside them. Each answer is also checked to have no node of -88.8888. The module itself refuses to reload after a crash if the grid file's checksum has changed. The limits in package.stet stop a symbolic link from leading out of the campaign folder.
 

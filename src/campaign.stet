@@ -86,17 +86,12 @@ pub fn Campaign.process(self, name: Str, settled: io.Stat) -> Outcome {
     any io.exists(path) returned true { path == @results_file(name) }
   }
 
-  // What's saved is the conversion of that file, and it goes under the same name, below the folder
-  // that was locked.
+  // What's saved is the conversion of that file, which didn't stop in the middle of a line. It goes
+  // under the same name, below the folder that was locked.
   claim before io.Folder.save_new(into, path, text, _, _) {
     @is_subfolder(into) and path == name and any io.read(from, _) returned contents {
-      from == @file(name) and @converted(contents, text)
+      from == @file(name) and contents.ends_with("\n") and @converted(contents, text)
     }
-  }
-
-  // Nothing is saved from a file that stops in the middle of a line.
-  claim before io.Folder.save_new(_, _, text, _, _) {
-    any io.read(_, _) returned contents { @converted(contents, text) and contents.ends_with("\n") }
   }
 
   // A writer may have come back since the caller looked, and left the file cut short for now.
