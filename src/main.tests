@@ -244,7 +244,9 @@ test "an upload gets its results when it's closed, and never before" (
       }
 
       expect read_file("camp/results/day1.csv") is none
-      expect not said(command).contains("not converted")
+
+      // Until its first write, nothing may show that it's open, so it can be refused as empty.
+      expect said(command).count("not converted") == said(command).count("no benchmark column")
     }
 
     file.add(observations[sent..])
