@@ -7,11 +7,14 @@ None.
 1. A separation is never below the smallest of its four corner values, or above the largest.
 2. A point that would need a node beyond the grid's edge gets no height, and every other point gets one.
 3. Each observation file's results are written exactly once, and whole, even if the grid module restarts or the command is killed.
-4. A height is the ellipsoidal height minus the separation, and a difference is that height minus the published one, exactly, to the tenth of a millimetre.
+4. An observation's height is the ellipsoidal height minus the separation, and a difference is that height minus the published one, exactly, to the tenth of a millimetre.
 5. A benchmark is flagged when its difference exceeds the tolerance, in either direction, and only then.
 6. All the heights of a run come from the grid that it started with.
 7. Wherever a transfer breaks in the middle of a line, no height from that file is written or compared against.
 8. No height ever comes from a node that's marked -88.8888.
+9. The same occupations give the same report, however they're ordered, repeated or divided among the files that it uses.
+10. A benchmark's height in a report is within the tolerance of every occupation that's kept, and its difference and residual follow exactly from the printed numbers.
+11. A report changes nothing in the campaign folder, and never stops another copy from starting or from writing each file's results exactly once.
 
 ## Other rules
 - A point exactly on the grid's edge is converted. A billionth of a degree further out, it's refused.
@@ -35,4 +38,7 @@ None.
 - A file that changes keeps its first results, and the command says that they no longer match. So it does for results that differ under another run's grid, tolerance or published heights. Results go by name, so a renamed file counts as a new one.
 - Results that were removed are written again at the next start, or when their observation file next changes or is touched.
 - The system doesn't report what another machine writes into a network folder, or what's written through a link's other name. The command looks for such changes every minute, and the file then has to stay the same for a minute. One that keeps the file's size and time isn't found until the next start.
-- Messages go to standard error. The exit code is 2 for a wrong command line. It's 1 if the grid or the published heights can't be read or are refused, another copy is using the folder, the folder goes away or is replaced (an idle command notices within five seconds), or the grid module fails five attempts at one file. It's 101 if the module crashes during the first load, or the process that restarts it is killed.
+- A report also leaves out a file that has no observations, changes as it's read, or is gone by the time it's read, and a link that leads nowhere or out of the folder. It tries each file once. It uses a file that the system can't say is open, such as another user's.
+- In a report, an occupation exactly the tolerance from the mean is kept, and a residual that equals the tolerance isn't suspect. The bias comes from the differences as they're printed.
+- Each repeat of a row that's set aside or outside the grid gets its own message. The rows of a file that's left out get none, and don't count as observed.
+- Messages go to standard error. The exit code is 2 for a wrong command line, and 3 for a report that left a file out. It's 1 if the grid or the published heights can't be read or are refused, another copy is watching the folder (unless this is a report), the folder goes away or is replaced (an idle command notices within five seconds), the grid module fails five attempts at one file, or a report can't be printed. It's 101 if the module crashes during the first load, or the process that restarts it is killed.
