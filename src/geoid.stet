@@ -5,9 +5,6 @@ import ./cells { Bounds }
 import ./grid { Grid, Grids }
 import ./units { Degrees, Longitude, Metres, Position, Separation }
 
-// The claims spell this number out for themselves, so that they would catch a slip in it.
-const full_turn: Degrees = 360
-
 pub type Geoid { grid: Grid, pub readonly edges: Bounds }
 
 // If the Rust module crashes, the call in progress panics, and the next one reloads the file.
@@ -53,8 +50,8 @@ pub fn Geoid.separation_at(self, position: Position) -> Separation? {
 
   // A grid may call a meridian 254 where a receiver calls it -106, so use the first name for it
   // that isn't west of the grid. If that's too large for a longitude, it's east of the grid too.
-  eastward = (position.longitude - @edges.west).units.floor_mod(full_turn.units)
-  longitude = try Longitude.of(@edges.west + Degrees.units(eastward))
+  eastward = units.within_one_turn(position.longitude - @edges.west)
+  longitude = try Longitude.of(@edges.west + eastward)
 
   point = Position { ..position, longitude }
   cell = try @grid.cell_around(point, @edges)

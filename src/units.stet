@@ -18,6 +18,14 @@ pub type Longitude = Degrees where -360 <= it <= 360
 
 pub data Position { latitude: Latitude, longitude: Longitude }
 
+// The claims spell this number out for themselves, so that they would catch a slip in it.
+const full_turn: Degrees = 360
+
+// Returns the same direction as an angle that's at least 0, and less than 360.
+pub fn within_one_turn(angle: Degrees) -> Degrees {
+  Degrees.units(angle.units.floor_mod(full_turn.units))
+}
+
 pub fn read_height(text: Str) -> Height? { Height.of(try read_rounded<Metres>(text)) }
 pub fn read_latitude(text: Str) -> Latitude? { Latitude.of(try read_rounded<Degrees>(text)) }
 pub fn read_longitude(text: Str) -> Longitude? { Longitude.of(try read_rounded<Degrees>(text)) }

@@ -1,0 +1,69 @@
+// Gathers the rows of a whole campaign by benchmark, and combines each one's occupations.
+import ./averages
+import ./results { Row }
+import ./units { Degrees, Metres, Tolerance }
+
+// An observation file's name, and what it converts to.
+pub data ConvertedFile { name: Text, rows: List<Row> }
+
+// A row that has a leveled height. Its longitude has one spelling, so that its repeats are equal.
+data Occupation {
+  leveled_height: Metres,  // This comes first, so that occupations are sorted by it.
+  ellipsoidal_height: Metres,
+  latitude: Degrees,
+  longitude: Degrees,
+}
+
+Occupation is Ordered
+
+fn occupation_in(row: Row) -> Occupation? {
+  Occupation {
+    leveled_height: try row.leveled_height,
+    ellipsoidal_height: row.ellipsoidal_height,
+    latitude: row.latitude,
+    longitude: units.within_one_turn(row.longitude),
+  }
+}
+
+// A benchmark that has rows. It has no occupations if they're all outside the grid.
+pub data Benchmark {
+  // Each occupation's leveled height, in rising order.
+  heights: List<Metres>,
+  kept: List<Metres>,
+}
+
+// Returns each benchmark that has rows, by its name.
+pub fn combine(files: [ConvertedFile], tolerance: Tolerance) -> Map<Text, Benchmark> {
+  var found = Map<Text, List<Occupation>>()
+  for file in files {
+    for row in file.rows {
+      edit occupations = found.get_or_insert(row.benchmark, [])
+      if occupation_in(row) is some(occupation) { occupations.push(occupation) }
+    }
+  }
+
+  var benchmarks = Map<Text, Benchmark>()
+  for name, occupations in found { benchmarks[name] = Benchmark.new(occupations, tolerance) }
+  benchmarks
+}
+
+fn Benchmark.new(occupations: [Occupation], tolerance: Tolerance) -> Benchmark {
+  var different = occupations.sorted()
+  different.dedup()
+  heights = different.map(occupation => occupation.leveled_height)
+  kept = copy averages.without_strays(heights, tolerance)
+  Benchmark { heights, kept }
+}
+
+pub fn Benchmark.height(self) -> Metres? { averages.mean(@kept) }
+
+pub fn Benchmark.is_confirmed(self) -> Bool { @kept.size >= 2 and 2 * @kept.size > @heights.size }
+
+pub fn Benchmark.spread(self) -> Metres? {
+  if @heights.size < 2 { none } else { @heights[@heights.size - 1] - @heights[0] }
+}
+
+// Whether the occupations with this height are kept. Equal heights always go or stay together.
+pub fn Benchmark.keeps(self, height: Metres) -> Bool {
+  not @kept.is_empty() and @kept[0] <= height <= @kept[@kept.size - 1]
+}
