@@ -65,7 +65,7 @@ spec fn Campaign.converted(self, contents: [u8], text: [u8]) -> Bool {
   any Reference.convert(reference, observations) returned rows {
     identical(reference, @reference)
       and inputs.read_observations(contents) returned observations
-      and any results.to_csv(printed) returned csv { printed == rows and csv.bytes == text }
+      and any results.to_csv<Row>(printed) returned csv { printed == rows and csv.bytes == text }
   }
 }
 

@@ -19,7 +19,7 @@ pub data Row {
   status: Status,
 }
 
-Row is csv.Csv
+pub Row is csv.Csv
 
 // Whether the numbers in a row agree with each other and with its status, as a surveyor would check
 // them by hand.
@@ -74,7 +74,7 @@ fn compare(
 
   difference = leveled - (published else return row)
   row.difference = difference
-  row.status = if difference.abs() > tolerance { :exceeds_tolerance } else { :ok }
+  row.status = if units.exceeds(difference, tolerance) { :exceeds_tolerance } else { :ok }
   row
 }
 
@@ -104,13 +104,13 @@ pub fn Reference.convert(self, observations: [Observation]) -> List<Row> {
   rows
 }
 
-pub fn to_csv(rows: [Row]) -> Text {
+pub fn to_csv<R: csv.Csv>(rows: [R]) -> Text {
   var writer = csv.Writer.for_programs(',', line_ending: :lf)
   {
-    writer.write_header<Row>()
+    writer.write_header<R>()
     for row in rows { writer.write_record(row) }
   } catch _ {
-    panic("every field of a Row fits in a cell")
+    panic("every field of a row fits in a cell")
   }
 
   writer.take_text()

@@ -18,6 +18,8 @@ pub type Longitude = Degrees where -360 <= it <= 360
 
 pub data Position { latitude: Latitude, longitude: Longitude }
 
+pub fn exceeds(difference: Metres, tolerance: Tolerance) -> Bool { difference.abs() > tolerance }
+
 // The claims spell this number out for themselves, so that they would catch a slip in it.
 const full_turn: Degrees = 360
 
