@@ -9,9 +9,9 @@ import ./results { Reference, Row }
 
 pub data Campaign {
   folder: Path,
-  // The folder that this run locked. Results are only saved through this, since the path may come
-  // to lead to another campaign.
-  locked: io.Folder,
+  // The folder that this run opened, and has locked if it writes results. They're only saved
+  // through this, since the path may come to lead to another campaign.
+  opened: io.Folder,
   // The crew may keep the published heights in the folder too, under these names.
   published_names: List<Text>,
   reference: Reference,
@@ -47,9 +47,19 @@ pub fn names_of(file: Path, folder: Path) -> List<Text> {
   })
 }
 
+// Whether the path no longer leads to the folder. An error doesn't show that, and may pass.
+pub fn has_gone(path: Path, folder: io.Stat) -> Bool {
+  found = io.stat(path) catch _ { return false }
+  not (found is some(stat) and stat.is_same_file(folder))
+}
+
+fn Campaign.is_for_observations(self, name: Str) -> Bool {
+  is_observation_name(name) and not @published_names.has(name)
+}
+
 // Returns none unless there's an observation file of that name.
 pub fn Campaign.stat_observation_file(self, name: Str) -> io.Stat? {
-  if not is_observation_name(name) or @published_names.has(name) { return none }
+  if not @is_for_observations(name) { return none }
   stat = try io.stat(@file(name))
   if stat.kind is :file { stat } else { none }
 }
@@ -70,8 +80,8 @@ spec fn Campaign.converted(self, contents: [u8], text: [u8]) -> Bool {
 }
 
 spec fn Campaign.is_subfolder(self, folder: io.Folder) -> Bool {
-  any io.Folder.subfolder(parent, _) returned opened {
-    identical(parent, @locked) and identical(opened, folder)
+  any io.Folder.subfolder(parent, _) returned below {
+    identical(parent, @opened) and identical(below, folder)
   }
 }
 
@@ -94,12 +104,7 @@ pub fn Campaign.process(self, name: Str, settled: io.Stat) -> Outcome {
     }
   }
 
-  // A writer may have come back since the caller looked, and left the file cut short for now.
-  bytes = io.read(@file(name))
-  if io.stat(@file(name)) != settled { return :unsettled }
-
-  observations = inputs.read_observations(bytes)
-  rows = @convert_through_restarts(name, observations)
+  rows = @convert_unless_changed(name, settled) else return :unsettled
   text = results.to_csv(rows)
 
   results_file = @results_file(name)
@@ -114,8 +119,16 @@ pub fn Campaign.process(self, name: Str, settled: io.Stat) -> Outcome {
 // Makes results/ if it's missing. It may be a link, which a Folder won't follow by itself.
 fn Campaign.open_results(self) -> io.Folder {
   below = file_details.resolve_inside_text(@folder, "results", :follow)
-  @locked.make_folders(below)
-  @locked.subfolder(below)
+  @opened.make_folders(below)
+  @opened.subfolder(below)
+}
+
+// Returns none if the file no longer looks as it did. A writer may have come back since the caller
+// looked, and left it cut short for now.
+fn Campaign.convert_unless_changed(self, name: Str, seen: io.Stat) -> List<Row>? {
+  bytes = io.read(@file(name))
+  if io.stat(@file(name)) != seen { return none }
+  @convert_through_restarts(name, inputs.read_observations(bytes))
 }
 
 // An attempt writes nothing, so one that a crash of the grid module cuts short can just start over.

@@ -79,8 +79,8 @@ fn run(options: Options) -> u8 {
   folder = options.campaign.path()
 
   // A second copy might have another grid or tolerance, and the results would be a mix.
-  locked = io.Folder.open_to_edit(folder)
-  _lock = locked.lock(0s) catch io.Error { reason: :busy, .. } {
+  opened = io.Folder.open_to_edit(folder)
+  _lock = opened.lock(0s) catch io.Error { reason: :busy, .. } {
     return io.report(1, "heights: {options.campaign}: another copy is using this folder")
   }
 
@@ -95,7 +95,7 @@ fn run(options: Options) -> u8 {
 
   reference = Reference { geoid, published, tolerance: options.tolerance }
   published_names = names_of(published_file, folder)
-  campaign = Campaign { folder, locked, published_names, reference }
+  campaign = Campaign { folder, opened, published_names, reference }
   runner.run(campaign) catch GridLost(lost) {
     return io.report(1, "heights: the grid module keeps failing, so {lost.name} isn't converted")
   }

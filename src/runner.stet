@@ -5,7 +5,7 @@ import io
 import system
 import tasks
 import unix
-import ./campaign { Campaign }
+import ./campaign { Campaign, has_gone }
 import ./inputs { Mistake }
 import ./results
 
@@ -40,7 +40,7 @@ type Runner {
 
 // Runs until the folder can't be watched any longer, or the grid is lost.
 pub fn run(campaign: Campaign) {
-  folder = campaign.locked.stat() else fail io.error(campaign.folder, :missing)
+  folder = campaign.opened.stat() else fail io.error(campaign.folder, :missing)
 
   // The watch begins before the first listing, so that no file can arrive unseen between the two.
   var watch = file_watch.watch_tree_filtered(campaign.folder, [], is_subfolder)
@@ -62,12 +62,6 @@ pub fn run(campaign: Campaign) {
     changes = tasks.limit_waits(idle_time, () => watch.next_skipping(is_subfolder))
     for change in changes else [] { runner.handle_change(change) }
   }
-}
-
-// Whether the path no longer leads to the folder. An error doesn't show that, and may pass.
-fn has_gone(path: Path, folder: io.Stat) -> Bool {
-  found = io.stat(path) catch _ { return false }
-  not (found is some(stat) and stat.is_same_file(folder))
 }
 
 fn is_subfolder(_path: [u8], is_folder: Bool) -> Bool { is_folder }
