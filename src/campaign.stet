@@ -57,6 +57,11 @@ fn Campaign.is_for_observations(self, name: Str) -> Bool {
   is_observation_name(name) and not @published_names.has(name)
 }
 
+// Returns the names in the folder that an observation file may have, in order.
+pub fn Campaign.observation_names(self) -> List<Text> {
+  io.list_names(@folder).filter(name => @is_for_observations(name))
+}
+
 // Returns none unless there's an observation file of that name.
 pub fn Campaign.stat_observation_file(self, name: Str) -> io.Stat? {
   if not @is_for_observations(name) { return none }
@@ -121,6 +126,14 @@ fn Campaign.open_results(self) -> io.Folder {
   below = file_details.resolve_inside_text(@folder, "results", :follow)
   @opened.make_folders(below)
   @opened.subfolder(below)
+}
+
+// Converts a file without waiting for it to settle, and saves nothing. Returns none if the name is
+// something else's, such as a folder's.
+pub fn Campaign.convert_now(self, name: Str) -> List<Row>? {
+  stat = io.stat(@file(name)) else fail io.error(@file(name), :missing)
+  if stat.kind is not :file { return none }
+  some(@convert_unless_changed(name, stat) else fail io.error(@file(name), :changed))
 }
 
 // Returns none if the file no longer looks as it did. A writer may have come back since the caller

@@ -1,6 +1,6 @@
-// heights --grid FILE --published FILE --tolerance METRES CAMPAIGN
+// heights --grid FILE --published FILE --tolerance METRES [--report] CAMPAIGN
 //
-// Runs until it's stopped. It needs no cleanup, so it leaves signals alone.
+// Runs until it's stopped, or prints one report. It needs no cleanup, so it leaves signals alone.
 import cli
 import grants
 import io
@@ -8,6 +8,7 @@ import ./campaign { Campaign, GridLost, names_of }
 import ./geoid { Geoid }
 import ./grid { Grids }
 import ./inputs { Mistake }
+import ./reporter
 import ./results { Reference }
 import ./runner
 import ./units { Height, Tolerance }
@@ -25,7 +26,7 @@ claim never uses files except [
 // Nothing is saved but results, which `Campaign.process` has its own claims about.
 claim never uses io.Folder.save_new except [Campaign.process]
 
-// There's no other way to load a grid than the one call in `run`.
+// There's no other way to load a grid than the one call in `run_in`.
 claim never uses Grids.load except [Geoid.load]
 
 // Every file is converted with the tolerance, the published heights and the grid that the command
@@ -65,6 +66,7 @@ data Options {
   grid: cli.File,        // the geoid grid, in NGS's ASCII format
   published: cli.File,   // the benchmarks' published heights, as CSV
   tolerance: Tolerance,  // flag a difference that's larger than this
+  report: Bool,          // print one report on the whole campaign, and exit
   campaign: cli.File,    // the folder where observation files land
 }
 
@@ -72,11 +74,13 @@ Options is cli.Cli {
   grid as "--grid FILE"
   published as "--published FILE"
   tolerance as "--tolerance METRES"
+  report as "--report"
   campaign as "CAMPAIGN"
 }
 
 fn run(options: Options) -> u8 {
   folder = options.campaign.path()
+  if options.report { return run_in(io.Folder.open_to_read(folder), options) }
 
   // A second copy might have another grid or tolerance, and the results would be a mix.
   opened = io.Folder.open_to_edit(folder)
@@ -84,6 +88,11 @@ fn run(options: Options) -> u8 {
     return io.report(1, "heights: {options.campaign}: another copy is using this folder")
   }
 
+  run_in(opened, options)
+}
+
+fn run_in(take opened: io.Folder, options: Options) -> u8 {
+  folder = options.campaign.path()
   published_file = options.published.path()
   published = inputs.read_published(io.read(published_file)) catch Mistake(mistake) {
     return io.report(1, "heights: {options.published}: {mistake}")
@@ -96,7 +105,10 @@ fn run(options: Options) -> u8 {
   reference = Reference { geoid, published, tolerance: options.tolerance }
   published_names = names_of(published_file, folder)
   campaign = Campaign { folder, opened, published_names, reference }
-  runner.run(campaign) catch GridLost(lost) {
+  {
+    if options.report { return reporter.run(campaign) }
+    runner.run(campaign)
+  } catch GridLost(lost) {
     return io.report(1, "heights: the grid module keeps failing, so {lost.name} isn't converted")
   }
 
