@@ -28,6 +28,12 @@ pub type Outcome =
 // The grid module failed at every attempt to convert this file, as it does if it can't reload.
 pub data GridLost { name: Text }
 
+pub data StillOpen {}
+
+pub StillOpen is Shown {
+  fn text(self) -> LogLine { "it's open for writing" }
+}
+
 const max_attempts = 5
 const restart_pause = 1s
 
@@ -133,6 +139,7 @@ fn Campaign.open_results(self) -> io.Folder {
 pub fn Campaign.convert_now(self, name: Str) -> List<Row>? {
   stat = io.stat(@file(name)) else fail io.error(@file(name), :missing)
   if stat.kind is not :file { return none }
+  if @is_open(name) == true { fail StillOpen {} }
   some(@convert_unless_changed(name, stat) else fail io.error(@file(name), :changed))
 }
 

@@ -4,8 +4,8 @@ import io
 import sim
 import unix { Watch }
 import server/scenarios {
-  HostProcess, main_host, read_file, remove_file, run_command, set_disk_fault, start_command, wait,
-  write_file,
+  CommandResult, HostProcess, main_host, read_file, remove_file, run_command, set_disk_fault,
+  start_command, wait, write_file,
 }
 
 with scenarios
@@ -1071,5 +1071,151 @@ test "a report that can't start says why, and prints nothing" {
     expect_refusal(report_arguments.replace("published.csv", "absent.csv"), 1, "no such file")
     expect_refusal(report_arguments.replace("published.csv", "day1.csv"), 1, "no height column")
     expect_refusal(report_arguments.replace("report camp", "report absent"), 1, "no such file")
+  })
+}
+
+const report_on_first_part = """
+  A,1,1,,116.0000,116.0100,-0.0100,ok,,,occupy
+  B,0,0,,,215.7000,,not_seen,,,occupy
+  """
+
+const report_on_observations = """
+  A,1,1,,116.0000,116.0100,-0.0100,ok,,,occupy
+  B,1,1,,215.7750,215.7000,0.0750,exceeds_tolerance,,,occupy
+  """
+
+test "a report leaves out the whole of a file that has a mistake" {
+  with_campaign(() => {
+    write_file("camp/day1.csv", first_part)
+    observe("day2.csv", "B,40.25,-105.875,199.93\nA,40,-106,100.0")
+    observe("day3.csv", "A,40,-106,100.01\nN,91,-106,100\n")
+    observe("day4.csv", "")
+    expect expect_report(report_on_first_part, exit_code: 3) == """
+      "day2.csv": left out: {cut_short}. If it's complete, add a line break
+      "day3.csv": left out: line 3: latitude should be from -90 to 90 degrees
+      "day4.csv": left out: it has no observations
+
+      """
+  })
+}
+
+test "a report leaves out a file that can't be read" {
+  with_campaign(() => {
+    write_file("camp/day2.csv", first_part)
+    reason = each("access is denied", "no such file")
+    if reason == "access is denied" {
+      write_file("camp/day1.csv", observations)
+      main_host().edit_disk(disk => { disk.denied = ["camp/day1.csv"] })
+    } else {
+      file_details.make_symlink("uploads/day1.csv", "camp/day1.csv")
+    }
+
+    messages = expect_report(report_on_first_part, exit_code: 3)
+    expect messages.starts_with(`"day1.csv": left out: `) and messages.contains(reason)
+  })
+}
+
+test "a report leaves out a file for as long as it's known to be open for writing" {
+  with_campaign(() => {
+    write_file("camp/day2.csv", first_part)
+    upload = each(Upload.all)
+    file = upload.begin()
+    file.add(observations)
+    if upload is :other_users {
+      expect expect_report(report_on_observations) == ""
+    } else {
+      expect expect_report(report_on_first_part, exit_code: 3)
+        == "\"day1.csv\": left out: it's open for writing\n"
+    }
+
+    file.close()
+    expect expect_report(report_on_observations) == ""
+  })
+}
+
+test "a report doesn't wait for a file to settle" {
+  with_campaign(() => {
+    write_file("camp/day1.csv", observations)
+    expect start_command(report_arguments).wait_for_exit(100ms) == 0
+  })
+}
+
+test "a report survives restarts of the grid module, unless it keeps failing" {
+  with_campaign(() => {
+    write_file("camp/day1.csv", observations)
+    failures = each(1, 4, 5)
+    fail_calls(failures)
+    if failures == 5 {
+      expect_refusal(report_arguments, 1, "the grid module keeps failing")
+    } else {
+      expect expect_report(report_on_observations).count("was stopped") == failures
+    }
+  })
+}
+
+const last_report_operation = 40
+
+// Runs a report, and interrupts it at each of its file operations in turn. Returns none for the
+// runs that ended first.
+fn report_interrupted<T: Owned>(
+  options: Str,
+  interruption: concurrent fn() -> T,
+) -> CommandResult? {
+  operation = each(1..=last_report_operation)
+  (ended, interrupted) =
+    sim.pause_at_file_operation(operation, 1m, () => run_command(options), _ => interruption())
+
+  // The last run shows that no operation was left out.
+  if operation == last_report_operation { expect interrupted is none }
+  interrupted.map(_ => ended)
+}
+
+test "whenever a file is renamed or sent again, a report has all of it or says that it has none" {
+  with_campaign(() => {
+    write_file("camp/day1.csv", observations)
+    is_renamed = each(false, true)
+    ended = report_interrupted(report_arguments, () => {
+      if is_renamed {
+        io.rename("camp/day1.csv", "camp/day2.csv")
+        return none
+      }
+
+      file = io.open_to_write("camp/day1.csv")
+      file.resize(0)
+      file.add(first_part)
+      some(file)  // It stays open until the report has ended.
+    }) else return
+
+    if ended.exit_code == 0 {
+      expect ended.stdout == "{report_header}{report_on_observations}\n"
+    } else {
+      expect ended.exit_code == 3 and ended.stderr.starts_with(`"day1.csv": left out: `)
+      expect ended.stdout.count("not_seen") == 2
+    }
+  })
+}
+
+test "whenever the folder is replaced, a report is on one campaign, or isn't printed" {
+  with_campaign(() => {
+    io.rename("camp/published.csv", "published.csv")
+    write_file("camp/day1.csv", first_part)
+    observe("day2.csv", last_row)
+    ended = report_interrupted(report_arguments.replace("camp/published", "published"), () => {
+      replace_folder()
+      observe("day1.csv", at_corner("A", "101"))
+      observe("day2.csv", at_corner("B", "102"))
+    }) else return
+
+    if ended.exit_code == 0 {
+      next_campaign = """
+        A,1,1,,117.0000,116.0100,0.9900,exceeds_tolerance,,,occupy
+        B,1,1,,118.0000,215.7000,-97.7000,exceeds_tolerance,,,occupy
+        """
+      expect [report_on_observations, next_campaign].any(lines => {
+        ended.stdout == "{report_header}{lines}\n"
+      })
+    } else {
+      expect ended.exit_code == 1 and ended.stdout == ""
+    }
   })
 }

@@ -2,16 +2,33 @@
 // can watch the folder meanwhile.
 import io
 import ./benchmarks { Benchmark, ConvertedFile }
-import ./campaign { Campaign }
+import ./campaign { Campaign, GridLost, has_gone }
 import ./report
 import ./results
 
+const left_out_exit_code = 3
+
 // Prints the report, and returns the exit code.
 pub fn run(campaign: Campaign) -> u8 {
-  var files = List<ConvertedFile>()
+  folder = campaign.opened.stat() else fail io.error(campaign.folder, :missing)
+
+  var files = List<ConvertedFile>(), is_complete = true
   for name in campaign.observation_names() {
-    if campaign.convert_now(name) is some(rows) { files.push(ConvertedFile { name, rows }) }
+    converted = campaign.convert_now(name) catch e {
+      match e {
+        GridLost(lost) => fail lost
+        else => Log.line("{name}: left out: {e}")
+      }
+
+      is_complete = false
+      continue
+    }
+
+    if converted is some(rows) { files.push(ConvertedFile { name, rows }) }
   }
+
+  // Otherwise some of those files might be another campaign's.
+  if has_gone(campaign.folder, folder) { fail io.error(campaign.folder, :missing) }
 
   reference = campaign.reference
   observed = benchmarks.combine(files, reference.tolerance)
@@ -19,7 +36,7 @@ pub fn run(campaign: Campaign) -> u8 {
   io.write_stdout(
     results.to_csv(report.tabulate(observed, reference.published, reference.tolerance))
   )
-  0
+  if is_complete { 0 } else { left_out_exit_code }
 }
 
 fn log_unused_rows(file: ConvertedFile, observed: Map<Text, Benchmark>) {
