@@ -1219,3 +1219,70 @@ test "whenever the folder is replaced, a report is on one campaign, or isn't pri
     }
   })
 }
+
+test "whenever another copy starts during a report, it writes the results once" {
+  with_campaign(() => {
+    write_file("camp/day1.csv", observations)
+    ended = report_interrupted(report_arguments, () => {
+      watcher = start_command(arguments)
+      wait(3s)
+      expect said(watcher) == converted and watcher.exit_code() is none
+    }) else return
+
+    expect ended == CommandResult { stdout: "{report_header}{report_on_observations}\n" }
+    expect read_file("camp/results/day1.csv") == expected
+  })
+}
+
+test "whatever another copy is doing, reports go ahead and don't disturb it" {
+  with_campaign(() => {
+    write_file("camp/day1.csv", observations)
+    operation = each(1..=last_file_operation)
+    (watcher, reported) = sim.pause_at_file_operation(
+      operation,
+      1m,
+      () => {
+        command = start_command(arguments)
+        wait(3s)
+        command
+      },
+      _ => {
+        for report in [start_command(report_arguments), start_command(report_arguments)] {
+          expect report.wait_for_exit(1s) == 0
+          expect report.stdout() == "{report_header}{report_on_observations}\n"
+        }
+      },
+    )
+
+    if operation == last_file_operation { expect reported is none }
+    wait(2m)
+    expect said(watcher) == converted and read_file("camp/results/day1.csv") == expected
+  })
+}
+
+test "whatever fails, a report is right for the files that it used, and changes nothing" {
+  with_campaign(() => {
+    write_file("camp/day1.csv", first_part)
+    observe("day2.csv", last_row)
+    before = io.list("camp")
+    ended = simulate(() => run_command(report_arguments))
+
+    is_left_out = ["day1.csv", "day2.csv"].map(name => ended.stderr.contains("{name}\": left out"))
+    if ended.exit_code is 0 | 3 {
+      lines = ended.stdout.lines()[1..]
+      for index, line in report_on_observations.lines() {
+        expect if is_left_out[index] {
+          lines[index].contains("not_seen")
+        } else {
+          lines[index] == line
+        }
+      }
+
+      expect (ended.exit_code == 3) == ended.stderr.contains("left out")
+    } else {
+      expect ended.stdout == ""
+    }
+
+    expect io.list("camp") == before
+  })
+}
