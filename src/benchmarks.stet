@@ -32,8 +32,24 @@ pub data Benchmark {
   kept: List<Metres>,
 }
 
+// Whether it keeps only occupations that agree, and all of them if they do.
+pub spec fn Benchmark.is_sound(self, tolerance: Metres) -> Bool {
+  averages.agree(@kept, tolerance)
+    and @kept.all(kept => @heights.has(kept))
+    and if averages.agree(@heights, tolerance) { @kept == @heights }
+}
+
+// Whether the height is the mean of the occupations that are kept, and within the tolerance of
+// each.
+pub spec fn Benchmark.supports(self, height: Metres, tolerance: Metres) -> Bool {
+  averages.is_rounded_mean(height, @kept)
+    and every kept in @kept { kept - tolerance <= height <= kept + tolerance }
+}
+
 // Returns each benchmark that has rows, by its name.
 pub fn combine(files: [ConvertedFile], tolerance: Tolerance) -> Map<Text, Benchmark> {
+  claim every _, benchmark in result { benchmark.is_sound(tolerance) }
+
   var found = Map<Text, List<Occupation>>()
   for file in files {
     for row in file.rows {
@@ -48,6 +64,8 @@ pub fn combine(files: [ConvertedFile], tolerance: Tolerance) -> Map<Text, Benchm
 }
 
 fn Benchmark.new(occupations: [Occupation], tolerance: Tolerance) -> Benchmark {
+  claim result.is_sound(tolerance)
+
   var different = occupations.sorted()
   different.dedup()
   heights = different.map(occupation => occupation.leveled_height)

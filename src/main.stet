@@ -79,6 +79,15 @@ Options is cli.Cli {
 }
 
 fn run(options: Options) -> u8 {
+  // A report makes none of the calls that could change the folder, or keep another copy out.
+  claim if options.report {
+    io.Folder.open_to_edit never called
+      and io.Folder.lock never called
+      and io.Folder.make_folders never called
+      and io.Folder.subfolder never called
+      and io.Folder.save_new never called
+  }
+
   folder = options.campaign.path()
   if options.report { return run_in(io.Folder.open_to_read(folder), options) }
 

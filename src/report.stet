@@ -24,6 +24,43 @@ pub data Line {
 
 pub Line is csv.Csv
 
+// Whether the numbers in a line agree with each other, and with its status and its advice, as a
+// surveyor would check them by hand.
+spec fn Line.adds_up(self, tolerance: Metres) -> Bool {
+  is_compared = match (@leveled_height, @published_height, @difference) {
+    (some(leveled), some(published), some(difference)) => published + difference == leveled
+      and @status == if -tolerance <= difference <= tolerance { :ok } else { :exceeds_tolerance }
+    (some(_), none, none) => @status is :unpublished
+    (none, _, none) => @status is :not_seen | :outside_grid | :conflicting
+    else => false
+  }
+
+  is_unbiased = match (@difference, @bias, @residual) {
+    (some(difference), some(bias), some(residual)) => bias + residual == difference
+    (_, none, none) => true
+    else => false
+  }
+
+  is_confirmed = @kept >= 2 and @kept > @occupations - @kept
+  has_moved = @residual is some(residual) and not (-tolerance <= residual <= tolerance)
+  is_compared
+    and is_unbiased
+    and (@advice is some(:suspect)) == (is_confirmed and has_moved)
+    and (@advice is some(:occupy)) == (not is_confirmed and @status is not :outside_grid)
+}
+
+// Whether a line has this benchmark's counts, and a height just when an occupation is kept.
+spec fn Line.is_for(self, observed: Benchmark?, tolerance: Metres) -> Bool {
+  benchmark = observed else return @status is :not_seen and @leveled_height is none
+  @occupations == benchmark.heights.size
+    and @kept == benchmark.kept.size
+    and if @leveled_height is some(height) {
+      benchmark.supports(height, tolerance)
+    } else {
+      benchmark.kept.is_empty()
+    }
+}
+
 const min_benchmarks_for_bias = 3
 
 // Returns a line for each benchmark that's observed or published, in order of their names' bytes.
@@ -32,6 +69,13 @@ pub fn tabulate(
   published: Map<Text, Height>,
   tolerance: Tolerance,
 ) -> List<Line> {
+  proved require every _, benchmark in observed { benchmark.is_sound(tolerance) }
+  claim every line in result {
+    line.adds_up(tolerance)
+      and line.is_for(observed.get(line.benchmark), tolerance)
+      and line.published_height == published.get(line.benchmark)
+  }
+
   var names = observed.keys() + published.keys()
   names.sort()
   names.dedup()
@@ -61,6 +105,10 @@ fn line_for(
   bias: Metres?,
   tolerance: Tolerance,
 ) -> Line {
+  proved require if observed is some(benchmark) { benchmark.is_sound(tolerance) }
+  claim result.benchmark == name and result.published_height == published
+  claim result.adds_up(tolerance) and result.is_for(observed, tolerance)
+
   var line = Line {
     benchmark: name,
     published_height: published,
@@ -75,6 +123,10 @@ fn line_for(
   line.kept = benchmark.kept.size
   line.spread = benchmark.spread()
   line.leveled_height = benchmark.height()
+  if line.leveled_height is some(height) {
+    proof averages.rounded_mean_is_near(height, benchmark.kept, tolerance)
+  }
+
   line.status = if benchmark.kept.is_empty() { :conflicting } else { :unpublished }
   if benchmark.is_confirmed() { line.advice = none }
 

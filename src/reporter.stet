@@ -10,6 +10,19 @@ const left_out_exit_code = 3
 
 // Prints the report, and returns the exit code.
 pub fn run(campaign: Campaign) -> u8 {
+  // All that's printed is the CSV of the lines for this campaign's published heights and tolerance.
+  claim never uses Stdout except [io.write_stdout]
+  claim io.write_stdout.calls.size <= 1
+  claim before io.write_stdout(text) {
+    any report.tabulate(_, published, tolerance) returned lines {
+      identical(published, campaign.reference.published)
+        and tolerance == campaign.reference.tolerance
+        and any results.to_csv<report.Line>(printed) returned csv {
+          printed == lines and csv.bytes == text
+        }
+    }
+  }
+
   folder = campaign.opened.stat() else fail io.error(campaign.folder, :missing)
 
   var files = List<ConvertedFile>(), is_complete = true
