@@ -1,4 +1,6 @@
 // Gathers the rows of a whole campaign by benchmark, and combines each one's occupations.
+part proofs/benchmarks
+
 import ./averages
 import ./results { Row }
 import ./units { Degrees, Metres, Tolerance }
@@ -17,6 +19,14 @@ data Occupation {
 Occupation is Ordered
 
 fn occupation_in(row: Row) -> Occupation? {
+  claim result?.leveled_height == row.leveled_height
+  claim if result is some(occupation) {
+    occupation.ellipsoidal_height == row.ellipsoidal_height
+      and occupation.latitude == row.latitude
+      and 0 <= occupation.longitude < 360
+      and (occupation.longitude - row.longitude) % Degrees(360) == 0
+  }
+
   Occupation {
     leveled_height: try row.leveled_height,
     ellipsoidal_height: row.ellipsoidal_height,
@@ -32,7 +42,7 @@ pub data Benchmark {
   kept: List<Metres>,
 }
 
-// Whether it keeps only occupations that agree, and all of them if they do.
+// Whether the heights that it keeps are its own and agree, and it keeps them all if they all agree.
 pub spec fn Benchmark.is_sound(self, tolerance: Metres) -> Bool {
   averages.agree(@kept, tolerance)
     and @kept.all(kept => @heights.has(kept))
@@ -46,31 +56,69 @@ pub spec fn Benchmark.supports(self, height: Metres, tolerance: Metres) -> Bool 
     and every kept in @kept { kept - tolerance <= height <= kept + tolerance }
 }
 
+spec fn is_observed(files: [ConvertedFile], name: Text) -> Bool {
+  any file in files {
+    any row in file.rows { row.benchmark == name }
+  }
+}
+
+spec fn is_occupied(files: [ConvertedFile], name: Text, occupation: Occupation) -> Bool {
+  any file in files {
+    any row in file.rows { row.benchmark == name and occupation_in(row) == occupation }
+  }
+}
+
 // Returns each benchmark that has rows, by its name.
 pub fn combine(files: [ConvertedFile], tolerance: Tolerance) -> Map<Text, Benchmark> {
   claim every _, benchmark in result { benchmark.is_sound(tolerance) }
-
-  var found = Map<Text, List<Occupation>>()
-  for file in files {
-    for row in file.rows {
-      edit occupations = found.get_or_insert(row.benchmark, [])
-      if occupation_in(row) is some(occupation) { occupations.push(occupation) }
-    }
+  claim every name: Text { result.has(name) == is_observed(files, name) }
+  claim every name, occupations in gather(files) {
+    result.get(name) == Benchmark.new(occupations, tolerance)
   }
 
+  found = gather(files)
   var benchmarks = Map<Text, Benchmark>()
   for name, occupations in found { benchmarks[name] = Benchmark.new(occupations, tolerance) }
   benchmarks
 }
 
+// Returns each benchmark's occupations, with their repeats.
+fn gather(files: [ConvertedFile]) -> Map<Text, List<Occupation>> {
+  claim every name: Text { result.has(name) == is_observed(files, name) }
+  claim every name: Text {
+    every one: Occupation { holds(result, name, one) == is_occupied(files, name, one) }
+  }
+
+  var found = Map<Text, List<Occupation>>()
+  for at, file in files {
+    invariant has_gathered(found, files[..at], [])
+
+    for index, row in file.rows {
+      invariant has_gathered(found, files[..at], file.rows[..index])
+
+      edit occupations = found.get_or_insert(row.benchmark, [])
+      if occupation_in(row) is some(occupation) { occupations.push(occupation) }
+    }
+  }
+
+  found
+}
+
 fn Benchmark.new(occupations: [Occupation], tolerance: Tolerance) -> Benchmark {
   claim result.is_sound(tolerance)
 
-  var different = occupations.sorted()
-  different.dedup()
-  heights = different.map(occupation => occupation.leveled_height)
+  heights = without_repeats(occupations).map(occupation => occupation.leveled_height)
   kept = copy averages.without_strays(heights, tolerance)
   Benchmark { heights, kept }
+}
+
+fn without_repeats(occupations: [Occupation]) -> List<Occupation> {
+  claim result.strictly_sorted((a, b) => a < b)
+  claim result.all(one => occupations.has(one)) and occupations.all(one => result.has(one))
+
+  var different = occupations.sorted()
+  different.dedup()
+  different
 }
 
 pub fn Benchmark.height(self) -> Metres? { averages.mean(@kept) }

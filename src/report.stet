@@ -1,4 +1,6 @@
 // The report on a whole campaign, which has one line for each benchmark.
+part proofs/report
+
 import csv
 import ./averages
 import ./benchmarks { Benchmark }
@@ -76,19 +78,47 @@ pub fn tabulate(
       and line.published_height == published.get(line.benchmark)
   }
 
+  claim result.map(line => line.benchmark) == all_names(observed, published)
+
+  lines_for(join(observed, published), tolerance)
+}
+
+// All that's known of one benchmark.
+type Entry { name: Text, observed: Benchmark?, published: Height? }
+
+// The list is in order of name, so nothing after this can depend on the order of the Maps.
+fn join(observed: Map<Text, Benchmark>, published: Map<Text, Height>) -> List<Entry> {
+  all_names(observed, published)
+    .map(name => Entry { name, observed: observed.get(name), published: published.get(name) })
+}
+
+fn all_names(observed: Map<Text, Benchmark>, published: Map<Text, Height>) -> List<Text> {
+  claim result.strictly_sorted((a, b) => a < b)
+  claim every name: Text {
+    result.has(name) == (observed.has(name) or published.has(name))
+  }
+
   var names = observed.keys() + published.keys()
   names.sort()
   names.dedup()
+  names
+}
 
-  bias = find_bias(observed, published)
-  names.map(name => line_for(name, observed.get(name), published.get(name), bias, tolerance))
+fn lines_for(entries: [Entry], tolerance: Tolerance) -> List<Line> {
+  proved require every entry in entries {
+    if entry.observed is some(benchmark) { benchmark.is_sound(tolerance) }
+  }
+
+  bias = find_bias(entries)
+  entries.map(entry => line_for(entry.name, entry.observed, entry.published, bias, tolerance))
 }
 
 // Returns the offset that the whole campaign shares. It's a median, so that a benchmark that has
 // moved doesn't drag it along.
-fn find_bias(observed: Map<Text, Benchmark>, published: Map<Text, Height>) -> Metres? {
-  differences = observed.filter_map((name, benchmark) => {
-    if benchmark.is_confirmed() { difference_of(benchmark, published.get(name)) } else { none }
+fn find_bias(entries: [Entry]) -> Metres? {
+  differences = entries.filter_map(entry => {
+    benchmark = try entry.observed
+    if benchmark.is_confirmed() { difference_of(benchmark, entry.published) } else { none }
   })
 
   if differences.size < min_benchmarks_for_bias { none } else { averages.median(differences) }

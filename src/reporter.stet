@@ -14,9 +14,12 @@ pub fn run(campaign: Campaign) -> u8 {
   claim never uses Stdout except [io.write_stdout]
   claim io.write_stdout.calls.size <= 1
   claim before io.write_stdout(text) {
-    any report.tabulate(_, published, tolerance) returned lines {
+    any report.tabulate(observed, published, tolerance) returned lines {
       identical(published, campaign.reference.published)
         and tolerance == campaign.reference.tolerance
+        and any benchmarks.combine(_, allowed) returned combined {
+          allowed == tolerance and identical(combined, observed)
+        }
         and any results.to_csv<report.Line>(printed) returned csv {
           printed == lines and csv.bytes == text
         }
