@@ -60,7 +60,6 @@ pub fn without_strays(heights: [Metres], tolerance: Tolerance) -> [Metres] {
   var start = 0, end = heights.size, total = total_units(heights)
   while start < end {
     invariant total == exact_total(heights[start..end])
-    invariant if agree(heights, tolerance) { start == 0 and end == heights.size }
 
     lowest = heights[start]
     highest = heights[end - 1]

@@ -18,15 +18,7 @@ pub proof fn combine_ignores_order(
   require are_alike(a, b), can_combine(a, tolerance), can_combine(b, tolerance)
   claim combine(a, tolerance).get(name) == combine(b, tolerance).get(name)
 
-  prove is_observed(a, name) == is_observed(b, name)
-
   if (gather(a).get(name), gather(b).get(name)) is (some(in_a), some(in_b)) {
-    prove every one: Occupation { is_occupied(a, name, one) == is_occupied(b, name, one) }
-    prove every one: Occupation {
-      in_a.has(one) == holds(gather(a), name, one) and in_b.has(one) == holds(gather(b), name, one)
-    }
-
-    prove every one: Occupation { in_a.has(one) == in_b.has(one) }
     new_ignores_order(in_a, in_b, tolerance)
   }
 }

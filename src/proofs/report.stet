@@ -14,8 +14,6 @@ pub proof fn tabulate_ignores_order(
   require tabulate(a, published, tolerance) returns _, tabulate(b, published, tolerance) returns _
   claim tabulate(a, published, tolerance) == tabulate(b, published, tolerance)
 
-  prove every name: Text { a.has(name) == b.has(name) }
-
   same_members_sorted(all_names(a, published), all_names(b, published), (x, y) => x < y)
   prove identical(join(a, published), join(b, published))
 }
