@@ -46,6 +46,13 @@ claim before Reference.convert(reference, _) {
   }
 }
 
+// Nor is a file that stops in the middle of a line, whether for its results or for a report.
+claim before Reference.convert(_, observations) {
+  any inputs.read_observations(contents) returned parsed {
+    parsed == observations and contents.ends_with("\n")
+  }
+}
+
 // Whether these are the file's heights, and it didn't stop in the middle of a line.
 spec fn was_read(published: Map<Text, Height>, file: cli.File) -> Bool {
   any io.read(path, _) returned contents {

@@ -49,9 +49,9 @@ pub fn run(campaign: Campaign) -> u8 {
   reference = campaign.reference
   observed = benchmarks.combine(files, reference.tolerance)
   for file in files { log_unused_rows(file, observed) }
-  io.write_stdout(
-    results.to_csv(report.tabulate(observed, reference.published, reference.tolerance))
-  )
+
+  lines = report.tabulate(observed, reference.published, reference.tolerance)
+  io.write_stdout(results.to_csv(lines))
   if is_complete { 0 } else { left_out_exit_code }
 }
 
