@@ -1,5 +1,5 @@
 # GNSS heights on benchmarks
-Converts satellite heights to leveled heights for the length of a survey campaign. It loads a geoid grid once, converts each observation file that lands in the campaign folder, and compares the heights with the published ones.
+Converts satellite heights to leveled heights for the length of a survey campaign. It loads a geoid grid once, converts each observation file that lands in the campaign folder, and compares the heights with the published ones. With `--report`, it combines all the files into one height for each benchmark.
 
 ## Running it
 Build it with `stet build`, which needs Rust's cargo. That writes tmp/main, which has to stay beside tmp/main.foreign. This example uses a tiny, made-up grid:
@@ -33,16 +33,52 @@ A grid can't have missing nodes. If one is -88.8888 when rounded to four places,
 
 The Rust module that reads the grid has no time limit. If it hangs and doesn't crash, the command waits with no message, and converts nothing.
 
+## Reporting on the campaign
+With `--report`, the command prints one CSV report on all the observation files as they are now, and exits. It ignores results/ and changes nothing, so it can run while another copy is watching the folder.
+
+    mkdir tmp/season
+    printf '%s\n' benchmark,height A,116.01 B,215.7 C,316.28 D,416.1 E,516 > tmp/marks.csv
+    printf '%s\n' benchmark,latitude,longitude,ellipsoidal_height \
+      A,40,-106,100.03 B,40.25,-105.875,199.94 C,40.5,-105.5,299.94 A,40,-106,102 > tmp/season/day1.csv
+    printf '%s\n' benchmark,latitude,longitude,ellipsoidal_height \
+      A,40,-106,100.04 B,40.25,-105.875,199.95 C,40.5,-105.5,299.944 D,41,-105.25,400 > tmp/season/day2.csv
+    tmp/main --grid testdata/geoid.asc --published tmp/marks.csv --tolerance 0.02 --report tmp/season
+
+It says `"day1.csv": A: a leveled height of 118.0000 is set aside`, and prints:
+
+    benchmark,occupations,kept,spread,leveled_height,published_height,difference,status,bias,residual,advice
+    A,3,2,1.9700,116.0350,116.0100,0.0250,exceeds_tolerance,0.0200,0.0050,
+    B,2,2,0.0100,215.7200,215.7000,0.0200,ok,0.0200,0.0000,
+    C,2,2,0.0040,316.2420,316.2800,-0.0380,exceeds_tolerance,0.0200,-0.0580,suspect
+    D,1,1,,416.0001,416.1000,-0.0999,exceeds_tolerance,0.0200,-0.1199,occupy
+    E,0,0,,,516.0000,,not_seen,,,occupy
+
+A is only over the tolerance because the whole campaign is 20 mm high. C may have moved, and D and E need more occupations.
+
+- **An occupation** is a row that gets a leveled height. Repeats with identical numbers count once, in whatever files, even if they were really measured twice. That goes by the benchmark, the position and the ellipsoidal height, once rounded, and longitudes 254 and -106 are the same.
+- **A benchmark's height** is the mean of the occupations that are kept. While any is more than the tolerance from the mean, the furthest is set aside, or all that tie for furthest. The height is confirmed if at least two are kept, and more than half. The spread is the highest occupation minus the lowest, kept or not.
+- **The status** is as in results, whatever the bias. It can also be `not_seen` if the benchmark has no rows, `outside_grid` if they're all outside, or `conflicting` if no occupation is kept.
+- **The bias** is the median difference of the confirmed, published benchmarks, if there are at least three. A residual is the difference minus the bias. The bias is one number, so a tilt across the area isn't removed, and can make sound marks at its edges look suspect.
+- **The advice** is `occupy` if the height isn't confirmed, unless the status is `outside_grid`. It's `suspect` if the height is confirmed and the residual exceeds the tolerance either way.
+
+A height and the bias are rounded to four places, with halves going up. Each row that's set aside or outside the grid gets a message on standard error.
+
+A file that has a mistake, can't be read or is known to be open for writing is left out whole, with a message. The rest is reported, and the exit code is 3 instead of 0. Save the report outside the campaign folder, or it's taken for an observation file.
+
 ## What's proved
 - **Separations.** Each row's separation is interpolated from four nodes that the Rust module gave for that row's point. It's between the smallest and largest of their values, and is their bilinear interpolation to the nearest tenth of a millimetre.
 - **Edges.** Each observation gets one row, in order, which has a height if the point is within the edges that the module reported, and none otherwise. Nothing is extrapolated.
 - **Heights and flags.** In each row, the leveled height is exactly the ellipsoidal height minus the separation, and the difference is exactly that minus the benchmark's published height. It's flagged when it exceeds the tolerance, and only then.
 - **Options.** Every file is converted with the tolerance on the command line, and with the published heights and the grid from the files that it names. A run asks for each of those two only once, and converts nothing unless it has at least one published height.
 - **What's saved.** The command saves nothing but results, and a results file is the CSV of all the rows for the observations that were read from the file of the same name.
-- **Cut files.** No results are saved from an observation file that doesn't end with a line break, and nothing is compared against a published file that doesn't.
+- **Cut files.** Nothing is saved or reported from an observation file that doesn't end with a line break, and nothing is compared against a published file that doesn't.
 - **No second writing.** The command never replaces or removes a file. It only saves whole files under free names, so no results are written over.
+- **A report's heights.** A benchmark's height is the rounded mean of the occupations that are kept, and is within the tolerance of each. If all its occupations are within the tolerance of their mean, all are kept.
+- **A report's lines.** There's one for each benchmark that's published or observed, in order of name. Its difference and residual follow exactly from its other numbers, and so do its advice and whether it exceeds the tolerance.
+- **Order and repeats.** The same benchmarks with the same occupations give the same lines, however the converted rows are ordered, repeated or divided among files.
+- **A report only reads.** It writes no file, makes no folder, and doesn't take the lock that keeps another copy out.
 
-Apart from that last line break, the proofs begin with the numbers that were read, and end with the rows that are handed to the CSV writer. They say what's in any results that are written, and not that some ever are.
+Apart from that last line break, the proofs begin with the numbers that were read, and end with the rows that are handed to the CSV writer. They say what's in any results or report that's written, and not that one ever is.
 
 **Checked at run time.** The Rust module isn't proved, so the first two rest on a check of each answer: its four nodes surround the point and lie within the edges that it reported, and it only refuses a point outside them. Each answer is also checked to have no node of -88.8888. The module itself refuses to reload after a crash if the grid file's checksum has changed. The limits in package.stet stop a symbolic link from leading out of the campaign folder.
 
@@ -55,3 +91,5 @@ Apart from that last line break, the proofs begin with the numbers that were rea
 - Which files are observations, and that results go in results/ in the folder that the run locked, even if another has taken its place.
 - That every file is noticed, even in a burst or when the system doesn't report it, is left until it's closed and has settled, and does get its results through crashes of the grid module, kills, power cuts and a full disk. Other users' files and network folders are only simulated.
 - That removed results are written again, that a second copy is kept out, and that the command stops if its folder goes away.
+- In a report: which files are used or left out, just which occupations are set aside, the spread, the bias, which status a benchmark with no height gets, the messages and the exit code. The numbers are compared with a slow model, and checked on a million rows.
+- That a report survives crashes of the grid module, and that it and a copy that's watching don't disturb each other, wherever either is interrupted by the other.
