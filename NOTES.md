@@ -1,7 +1,7 @@
 # Notes
 
 ## Open questions
-None.
+- Should `--output` be able to save in the campaign folder? Its ticket says that FILE is created or replaced, with no exceptions, but doesn't lift rule 11. A report there could replace observations or results, or be taken for observations, and one over the grid or the published heights would stop another copy from starting. So for now the rule wins, and such a FILE is refused with exit code 1, even in a subfolder or under a name that doesn't end in .csv.
 
 ## Rules that must always hold
 1. A separation is never below the smallest of its four corner values, or above the largest.
@@ -15,6 +15,8 @@ None.
 9. The same occupations give the same report, however they're ordered, repeated or divided among the files that it uses.
 10. A benchmark's height in a report is within the tolerance of every occupation that's kept, and its difference and residual follow exactly from the printed numbers.
 11. A report changes nothing in the campaign folder, and never stops another copy from starting or from writing each file's results exactly once.
+12. A saved report is, byte for byte, the one that would have been printed. A run that would print none saves none.
+13. The file that `--output` names never holds part of a report. Even if the command is killed or the disk fills, it's either as it was or the whole new report.
 
 ## Other rules
 - A point exactly on the grid's edge is converted. A billionth of a degree further out, it's refused.
@@ -41,4 +43,7 @@ None.
 - A report also leaves out a file that has no observations, changes as it's read, or is gone by the time it's read, and a link that leads nowhere or out of the folder. It tries each file once. It uses a file that the system can't say is open, such as another user's.
 - In a report, an occupation exactly the tolerance from the mean is kept, and a residual that equals the tolerance isn't suspect. The bias comes from the differences as they're printed.
 - Each repeat of a row that's set aside or outside the grid gets its own message. The rows of a file that's left out get none, and don't count as observed.
-- Messages go to standard error. The exit code is 2 for a wrong command line, and 3 for a report that left a file out. It's 1 if the grid or the published heights can't be read or are refused, another copy is watching the folder (unless this is a report), the folder goes away or is replaced (an idle command notices within five seconds), the grid module fails five attempts at one file, or a report can't be printed. It's 101 if the module crashes during the first load, or the process that restarts it is killed.
+- A report is saved as a hidden file beside FILE, which is then renamed. So both FILE and its folder have to be writable, and a pipe or a device is refused, except for /dev/null. A kill may leave the hidden file until the next save.
+- FILE keeps its permissions. If it's a symbolic link, the link stays, and the file that it leads to is replaced or created. Of two runs that save to one FILE, the last to finish wins.
+- FILE is only looked at once the report is ready. If the disk fails just after the rename, the exit code is 1 although FILE holds the new report.
+- Messages go to standard error. The exit code is 2 for a wrong command line, which includes `--output` without `--report`, and 3 for a report that left a file out. It's 1 if the grid or the published heights can't be read or are refused, another copy is watching the folder (unless this is a report), the folder goes away or is replaced (an idle command notices within five seconds), the grid module fails five attempts at one file, or a report can't be printed or saved. It's 101 if the module crashes during the first load, or the process that restarts it is killed.
