@@ -1,6 +1,6 @@
-// heights --grid FILE --published FILE --tolerance METRES [--report] CAMPAIGN
+// heights --grid FILE --published FILE --tolerance METRES [--report [--output FILE]] CAMPAIGN
 //
-// Runs until it's stopped, or prints one report. It needs no cleanup, so it leaves signals alone.
+// Runs until it's stopped, or makes one report. It needs no cleanup, so it leaves signals alone.
 import cli
 import grants
 import io
@@ -8,12 +8,14 @@ import ./campaign { Campaign, GridLost, names_of }
 import ./geoid { Geoid }
 import ./grid { Grids }
 import ./inputs { Mistake }
+import ./output { Output }
 import ./reporter
 import ./results { Reference }
 import ./runner
 import ./units { Height, Tolerance }
 
-// `save_new` only writes a whole file under a free name, so nothing is ever replaced or removed.
+// `save_new` only writes a whole file under a free name, so nothing is ever replaced or removed,
+// except by `save_with`.
 claim never uses files except [
   files.read,
   io.Folder.open_to_edit,
@@ -21,9 +23,13 @@ claim never uses files except [
   io.Folder.make_folders,
   io.Folder.subfolder,
   io.Folder.save_new,
+  io.save_with,
 ]
 
-// Nothing is saved but results, which `Campaign.process` has its own claims about.
+// Only a report replaces a file.
+claim never uses io.save_with except [Output.save]
+
+// Nothing else is saved but results, which `Campaign.process` has its own claims about.
 claim never uses io.Folder.save_new except [Campaign.process]
 
 // There's no other way to load a grid than the one call in `run_in`.
@@ -74,6 +80,7 @@ data Options {
   published: cli.File,   // the benchmarks' published heights, as CSV
   tolerance: Tolerance,  // flag a difference that's larger than this
   report: Bool,          // print one report on the whole campaign, and exit
+  output: cli.File?,     // with --report, save the report as this file, and don't print it
   campaign: cli.File,    // the folder where observation files land
 }
 
@@ -82,6 +89,7 @@ Options is cli.Cli {
   published as "--published FILE"
   tolerance as "--tolerance METRES"
   report as "--report"
+  output as "--output FILE"
   campaign as "CAMPAIGN"
 }
 
@@ -121,8 +129,9 @@ fn run_in(take opened: io.Folder, options: Options) -> u8 {
   reference = Reference { geoid, published, tolerance: options.tolerance }
   published_names = names_of(published_file, folder)
   campaign = Campaign { folder, opened, published_names, reference }
+  output = if options.output is some(file) { some(Output { file: file.path() }) } else { none }
   {
-    if options.report { return reporter.run(campaign) }
+    if options.report { return reporter.run(campaign, output) }
     runner.run(campaign)
   } catch GridLost(lost) {
     return io.report(1, "heights: the grid module keeps failing, so {lost.name} isn't converted")
@@ -136,5 +145,9 @@ fn main() -> u8 {
   claim Geoid.load.calls.size <= 1 and inputs.read_published.calls.size <= 1
 
   options = cli.read<Options>("heights") catch e { return cli.report(e) }
+  if options.output is not none and not options.report {
+    return cli.report(cli.invalid("heights", "--output needs --report"))
+  }
+
   run(options) catch e { io.report(1, "heights: {e}") }
 }

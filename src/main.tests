@@ -1286,3 +1286,118 @@ test "whatever fails, a report is right for the files that it used, and changes 
     expect io.list("camp") == before
   })
 }
+
+fn saving_as(file: Str) -> Text { "{report_arguments} --output {file}" }
+
+const earlier_report = "benchmark,height\nA,116.03\nZ,7\n"
+
+const evening_report = report_header + """
+  A,3,2,1.9700,116.0350,116.0100,0.0250,exceeds_tolerance,,,
+  B,2,2,0.0100,215.7200,215.7000,0.0200,ok,,,
+
+  """
+
+// There are two days' observations, and office/latest.csv is left from the evening before.
+fn with_evening(scene: fn()) {
+  with_campaign(() => {
+    observe("day1.csv", "A,40,-106,100.03\nB,40.25,-105.875,199.94\nA,40,-106,102\n")
+    observe("day2.csv", "A,40,-106,100.04\nB,40.25,-105.875,199.95\n")
+    write_file("office/latest.csv", earlier_report)
+    scene()
+  })
+}
+
+test "a report is saved in place of being printed, with the same messages and exit code" {
+  with_evening(() => {
+    is_complete = each(true, false)
+    if not is_complete { observe("day3.csv", "B,40.25,-105.875,19") }
+    printed = run_command(report_arguments)
+    expect printed.stdout == evening_report and printed.exit_code == if is_complete { 0 } else { 3 }
+    expect printed.stderr.contains(if is_complete { "set aside" } else { "day3.csv" })
+
+    file = each("office/latest.csv", "report.csv", "./office/./new.csv", "camp/../camp.csv")
+    expect run_command(saving_as(file)) == CommandResult { ..printed, stdout: "" }
+    expect read_file(file.replace("camp/../", "").replace("./", "")) == evening_report
+  })
+}
+
+test "the same command line serves every evening, even if the report gets shorter" {
+  with_evening(() => {
+    expect run_command(saving_as("office/latest.csv")).exit_code == 0
+    remove_file("camp/day2.csv")
+    write_file("camp/day1.csv", first_part)
+    expect run_command(saving_as("office/latest.csv")) == CommandResult {}
+    expect read_file("office/latest.csv") == "{report_header}{report_on_first_part}\n"
+    expect io.list_names("office") == ["latest.csv"]
+  })
+}
+
+test "a report is saved where a link leads, and the link stays" {
+  with_evening(() => {
+    if each(false, true) { remove_file("office/latest.csv") }
+    file_details.make_symlink("office/latest.csv", "link.csv")
+    expect run_command(saving_as("link.csv")).exit_code == 0
+    expect read_file("office/latest.csv") == evening_report
+    expect file_details.link_target("link.csv") == "office/latest.csv".bytes
+  })
+}
+
+fn expect_office_as_it_was() {
+  expect io.list_names("office") == ["latest.csv"]
+  expect read_file("office/latest.csv") == earlier_report
+}
+
+test "a run that would print no report saves none" {
+  with_evening(() => {
+    options = saving_as(each("office/latest.csv", "office/new.csv"))
+    expect_refusal(options.replace("0.02", "-0.02"), 2, "can't be negative")
+    expect_refusal(options.replace("--tolerance", "--tolerence"), 2, "--tolerence")
+    expect_refusal(options.replace("geoid.asc", "damaged/marked.asc"), 1, "no data")
+    expect_refusal(options.replace("published.csv", "absent.csv"), 1, "no such file")
+    expect_refusal(options.replace("published.csv", "day1.csv"), 1, "no height column")
+    expect_refusal(options.replace("report camp", "report absent"), 1, "no such file")
+    fail_calls(5)
+    expect_refusal(options, 1, "the grid module keeps failing")
+    expect_office_as_it_was()
+  })
+}
+
+test "--output needs --report" {
+  with_evening(() => {
+    file = each("office/latest.csv", "office/new.csv")
+    expect_refusal("{arguments} --output {file}", 2, "--output needs --report")
+    expect_office_as_it_was()
+    expect not io.exists("camp/results")
+  })
+}
+
+test "the help shows --output" {
+  with_campaign(() => {
+    expect run_command("--help").stdout.contains("--output FILE")
+  })
+}
+
+fn expect_not_saved(file: Str, reason: Str) {
+  ended = run_command(saving_as(file))
+  message = ended.stderr.lines().last() else panic("there's no message")
+  expect message.starts_with("heights: \"{file}\": the report can't be saved: ")
+  expect message.contains(reason) and ended.exit_code == 1 and ended.stdout == ""
+}
+
+test "a report that can't be saved says why, even if it also left a file out" {
+  with_evening(() => {
+    if each(false, true) { observe("day3.csv", "") }
+    expect_not_saved("office", "it's a folder")
+    expect_not_saved("office/nowhere/report.csv", "no such file or folder")
+    expect_not_saved("office/latest.csv/report.csv", "it isn't a folder")
+
+    main_host().edit_disk(disk => { disk.denied = ["office/latest.csv"] })
+    expect_not_saved("office/latest.csv", "access is denied")
+    main_host().edit_disk(disk => { disk.denied = [] })
+
+    set_disk_fault(:full)
+    expect_not_saved("office/latest.csv", "full")
+    expect_not_saved("office/new.csv", "full")
+    expect_office_as_it_was()
+  })
+}

@@ -1,15 +1,16 @@
-// Reports on the campaign folder as it is now. It only reads, and takes no lock, so another copy
-// can watch the folder meanwhile.
+// Reports on the campaign folder as it is now. It only reads the folder, and takes no lock, so
+// another copy can watch it meanwhile.
 import io
 import ./benchmarks { Benchmark, ConvertedFile }
 import ./campaign { Campaign, GridLost, has_gone }
+import ./output { Output }
 import ./report
 import ./results
 
 const left_out_exit_code = 3
 
-// Prints the report, and returns the exit code.
-pub fn run(campaign: Campaign) -> u8 {
+// Prints the report, or saves it if there's an output, and returns the exit code.
+pub fn run(campaign: Campaign, output: Output?) -> u8 {
   // All that's printed is the CSV of the lines for this campaign's published heights and tolerance.
   claim never uses Stdout except [io.write_stdout]
   claim io.write_stdout.calls.size <= 1
@@ -51,7 +52,8 @@ pub fn run(campaign: Campaign) -> u8 {
   for file in files { log_unused_rows(file, observed) }
 
   lines = report.tabulate(observed, reference.published, reference.tolerance)
-  io.write_stdout(results.to_csv(lines))
+  text = results.to_csv(lines)
+  if output is some(file) { file.save(text) } else { io.write_stdout(text) }
   if is_complete { 0 } else { left_out_exit_code }
 }
 
