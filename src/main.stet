@@ -129,7 +129,15 @@ fn run_in(take opened: io.Folder, options: Options) -> u8 {
   reference = Reference { geoid, published, tolerance: options.tolerance }
   published_names = names_of(published_file, folder)
   campaign = Campaign { folder, opened, published_names, reference }
-  output = if options.output is some(file) { some(Output { file: file.path() }) } else { none }
+  output = options.output.map(file => {
+    Output {
+      file: file.path(),
+      campaign: folder,
+      grid: options.grid.path(),
+      published: published_file,
+    }
+  })
+
   {
     if options.report { return reporter.run(campaign, output) }
     runner.run(campaign)

@@ -1401,3 +1401,43 @@ test "a report that can't be saved says why, even if it also left a file out" {
     expect_office_as_it_was()
   })
 }
+
+fn campaign_entries() -> List<io.Entry> { io.list("camp") + io.list("camp/results") }
+
+test "a report isn't saved in the campaign folder, however it's named" {
+  with_evening(() => {
+    write_file("camp/results/day1.csv", expected)
+    file_details.make_symlink("camp", "current")
+    file_details.make_symlink("camp/day1.csv", "first.csv")
+    file_details.make_symlink("camp/new.csv", "next.csv")
+    file_details.make_symlink("next.csv", "later.csv")
+    before = campaign_entries()
+    file = each(
+      "camp/report.csv",
+      "camp/.report.txt",
+      "camp/day1.csv",
+      "camp/published.csv",
+      "camp/results/day1.csv",
+      "camp/results/day2.csv",
+      "office/../camp/report.csv",
+      "current/report.csv",
+      "first.csv",
+      "next.csv",
+      "later.csv",
+    )
+    expect_not_saved(file, "it's in the campaign folder")
+    expect campaign_entries() == before
+  })
+}
+
+test "a report isn't saved over the published heights" {
+  with_evening(() => {
+    remove_file("camp/published.csv")
+    file_details.make_symlink("office/latest.csv", "link.csv")
+    published = each("office/latest.csv", "link.csv")
+    options =
+      saving_as(each("office/latest.csv", "link.csv")).replace("camp/published.csv", published)
+    expect_refusal(options, 1, "it would replace the published heights")
+    expect_office_as_it_was()
+  })
+}
