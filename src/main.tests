@@ -1387,7 +1387,7 @@ fn expect_not_saved(file: Str, reason: Str) {
 test "a report that can't be saved says why, even if it also left a file out" {
   with_evening(() => {
     if each(false, true) { observe("day3.csv", "") }
-    expect_not_saved("office", "it's a folder")
+    for folder in ["office", "office/", "."] { expect_not_saved(folder, "it's a folder") }
     expect_not_saved("office/nowhere/report.csv", "no such file or folder")
     expect_not_saved("office/latest.csv/report.csv", "it isn't a folder")
 

@@ -7,6 +7,7 @@ pub data Output { file: Path, campaign: Path, grid: Path, published: Path }
 
 table Refusal  | message: LogLine {
   in_campaign  | "it's in the campaign folder, which a report never changes"
+  is_folder    | "it's a folder"
   is_grid      | "it would replace the grid"
   is_published | "it would replace the published heights"
 }
@@ -32,6 +33,9 @@ pub fn Output.save(self, report: [u8]) {
 fn Output.find_refusal(self) -> Refusal? {
   // A save follows a link even if its target doesn't exist yet, and `is_within` alone wouldn't.
   if io.is_within(file_details.resolve_link(@file), @campaign) { return :in_campaign }
+
+  // A save would fail too, but for a name such as office/ it would only say that it's invalid.
+  if io.stat(@file)?.kind is some(:folder) { return :is_folder }
 
   // No other copy could start without these.
   if io.is_same_file(@file, @grid) { return :is_grid }
