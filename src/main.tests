@@ -4,8 +4,8 @@ import io
 import sim
 import unix { Watch }
 import server/scenarios {
-  CommandResult, HostProcess, main_host, read_file, remove_file, run_command, set_disk_fault,
-  start_command, wait, write_file,
+  CommandResult, HostProcess, check_all_or_nothing, main_host, read_file, remove_file, run_command,
+  set_disk_fault, start_command, wait, write_file,
 }
 
 with scenarios
@@ -1159,14 +1159,15 @@ const last_report_operation = 40
 // runs that ended first.
 fn report_interrupted<T: Owned>(
   options: Str,
+  last_operation: Int = last_report_operation,
   interruption: concurrent fn() -> T,
 ) -> CommandResult? {
-  operation = each(1..=last_report_operation)
+  operation = each(1..=last_operation)
   (ended, interrupted) =
     sim.pause_at_file_operation(operation, 1m, () => run_command(options), _ => interruption())
 
   // The last run shows that no operation was left out.
-  if operation == last_report_operation { expect interrupted is none }
+  if operation == last_operation { expect interrupted is none }
   interrupted.map(_ => ended)
 }
 
@@ -1439,5 +1440,56 @@ test "a report isn't saved over the published heights" {
       saving_as(each("office/latest.csv", "link.csv")).replace("camp/published.csv", published)
     expect_refusal(options, 1, "it would replace the published heights")
     expect_office_as_it_was()
+  })
+}
+
+test "through a kill, a power cut or a failing disk, a report is saved whole or not at all" {
+  with_campaign(() => {
+    // With no observation files, no fault can leave one out and so change the report.
+    if each(false, true) { write_file("latest.csv", earlier_report) }
+    check_all_or_nothing(saving_as("latest.csv"))
+  })
+}
+
+test "whatever fails, a saved report is right for the files that it used" {
+  with_campaign(() => {
+    write_file("camp/day1.csv", first_part)
+    write_file("latest.csv", earlier_report)
+    before = io.list("camp")
+    ended = simulate(() => run_command(saving_as("latest.csv")))
+
+    is_left_out = ended.stderr.contains("left out")
+    lines = if is_left_out {
+      "A,0,0,,,116.0100,,not_seen,,,occupy\nB,0,0,,,215.7000,,not_seen,,,occupy"
+    } else {
+      report_on_first_part
+    }
+
+    is_saved = read_file("latest.csv") == "{report_header}{lines}\n"
+    if ended.exit_code is 0 | 3 {
+      expect is_saved and (ended.exit_code == 3) == is_left_out
+    } else {
+      expect is_saved or read_file("latest.csv") == earlier_report
+    }
+
+    expect ended.stdout == "" and io.list("camp") == before
+  })
+}
+
+test "wherever a save is interrupted, its file is whole, and other copies can save and convert" {
+  with_evening(() => {
+    options = saving_as("office/latest.csv")
+    looser_report = evening_report.replace("exceeds_tolerance", "ok")
+    ended = report_interrupted(options, last_operation: last_file_operation, () => {
+      expect [earlier_report, evening_report].any(whole => read_file("office/latest.csv") == whole)
+      watcher = start_command(arguments)
+      expect run_command(options.replace("0.02", "0.03")).exit_code == 0
+      expect read_file("office/latest.csv") == looser_report
+      wait(3s)
+      expect said(watcher).count(": converted") == 2 and watcher.exit_code() is none
+    }) else return
+
+    expect ended.exit_code == 0 and io.list_names("office") == ["latest.csv"]
+    expect [evening_report, looser_report].any(whole => read_file("office/latest.csv") == whole)
   })
 }

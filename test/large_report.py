@@ -1,13 +1,18 @@
 #!/usr/bin/env python3
 """Has $PROGRAM report on a million rows, first of one benchmark and then of many, and kills the
-grid module partway through each. The answers are known from how the rows are made."""
+grid module partway through each. The answers are known from how the rows are made. The longer report
+is then saved with --output, by runs that are cut short as they write and by one that isn't."""
+import filecmp
 import os
 import random
+import resource
 import signal
 import subprocess
 import time
 
 ROWS, FILES = 1_000_000, 4
+ARGUMENTS = "--grid geoid.asc --published published.csv --tolerance 0.02 --report"
+COMMAND = [os.environ["PROGRAM"], *ARGUMENTS.split()]
 
 
 def metres(units):
@@ -45,8 +50,7 @@ def report(folder, published):
     with open("published.csv", "w") as file:
         print("benchmark,height", *[f"{name},116" for name in published], sep="\n", file=file)
 
-    arguments = "--grid geoid.asc --published published.csv --tolerance 0.02 --report".split()
-    command = [os.environ["PROGRAM"], *arguments, folder]
+    command = [*COMMAND, folder]
     program = subprocess.Popen(command, stdout=open("report", "w"), stderr=open("log", "w"))
     try:
         os.kill(busy_grid_module(program), signal.SIGKILL)
@@ -56,6 +60,24 @@ def report(folder, published):
 
     with open("report") as printed, open("log") as log:
         return printed.read().splitlines()[1:], sum("set aside" in line for line in log)
+
+
+def start_saving(**options):
+    command = [*COMMAND, "--output", "office/latest.csv", "many"]
+    return subprocess.Popen(command, stdout=subprocess.PIPE, stderr=subprocess.PIPE, **options)
+
+
+def run_out_of_room():
+    resource.setrlimit(resource.RLIMIT_FSIZE, (10_000_000, 10_000_000))
+
+
+def latest():
+    with open("office/latest.csv") as file:
+        return file.read()
+
+
+def is_untouched():
+    return os.listdir("office") == ["latest.csv"] and latest() == "yesterday\n"
 
 
 random.seed(1)
@@ -82,3 +104,24 @@ stable = "2,2,0.0020,116.0150,116.0000,0.0150,ok,0.0150,0.0000,"
 sunk = "2,2,0.0020,115.9550,116.0000,-0.0450,exceeds_tolerance,0.0150,-0.0600,suspect"
 expected = [f"{name},{sunk if marks[name] else stable}" for name in sorted(marks)]
 assert report("many", marks) == (expected, 0)
+
+os.mkdir("office")
+with open("office/latest.csv", "w") as earlier:
+    earlier.write("yesterday\n")
+
+saving = start_saving(preexec_fn=run_out_of_room)
+assert b"office/latest.csv" in saving.communicate(timeout=240)[1] and saving.returncode == 1
+assert is_untouched()
+
+# This one is killed as soon as it touches the folder, which may be too late on a busy machine.
+saving = start_saving()
+while saving.poll() is None and is_untouched():
+    time.sleep(0.001)
+saving.kill()
+saving.wait()
+assert latest() == "yesterday\n" or filecmp.cmp("office/latest.csv", "report", shallow=False)
+
+saving = start_saving()
+assert saving.communicate(timeout=240) == (b"", b"") and saving.returncode == 0
+assert os.listdir("office") == ["latest.csv"]
+assert filecmp.cmp("office/latest.csv", "report", shallow=False)
