@@ -2,6 +2,7 @@
 //
 // Runs until it's stopped, or makes one report. It needs no cleanup, so it leaves signals alone.
 import cli
+import file_details
 import grants
 import io
 import ./campaign { Campaign, GridLost, names_of }
@@ -28,6 +29,32 @@ claim never uses files except [
 
 // Only a report replaces a file.
 claim never uses io.save_with except [Output.save]
+claim never uses Output.save except [reporter.run]
+
+// That's the file that --output names, and it was found not to be in the campaign folder, nor to be
+// the grid or the published heights.
+claim before io.save_with(path, _, _) {
+  any cli.read<Options>(_, _, _, _, _) returned options {
+    options.report
+      and options.output is some(file)
+      and path == file.path()
+      and was_outside(path, options.campaign)
+      and was_not(path, options.grid)
+      and was_not(path, options.published)
+  }
+}
+
+spec fn was_outside(path: Path, folder: cli.File) -> Bool {
+  any file_details.resolve_link(link) returned target {
+    link == path and any io.is_within(inner, outer) returned false {
+      inner == target and outer == folder.path()
+    }
+  }
+}
+
+spec fn was_not(path: Path, input: cli.File) -> Bool {
+  any io.is_same_file(first, second) returned false { first == path and second == input.path() }
+}
 
 // Nothing else is saved but results, which `Campaign.process` has its own claims about.
 claim never uses io.Folder.save_new except [Campaign.process]
@@ -101,6 +128,12 @@ fn run(options: Options) -> u8 {
       and io.Folder.make_folders never called
       and io.Folder.subfolder never called
       and io.Folder.save_new never called
+  }
+
+  // With --output, it goes to the file and not to standard output.
+  claim if options.output is not none { io.write_stdout never called }
+  claim if options.report and options.output is not none and succeeds and result is 0 | 3 {
+    io.save_with returned _
   }
 
   folder = options.campaign.path()

@@ -20,6 +20,9 @@ pub NotSaved is Shown {
 
 // Creates or replaces the file, which never holds a part of the report.
 pub fn Output.save(self, report: [u8]) {
+  claim io.save_with.calls.size <= 1
+  claim if succeeds { io.save_with returned _ }
+
   {
     if @find_refusal() is some(refusal) { fail NotSaved { file: @file, reason: refusal.message } }
 

@@ -9,23 +9,30 @@ import ./results
 
 const left_out_exit_code = 3
 
+// Whether the text is the CSV of the lines for this campaign's published heights and tolerance.
+spec fn is_report(text: [u8], campaign: Campaign) -> Bool {
+  any report.tabulate(observed, published, tolerance) returned lines {
+    identical(published, campaign.reference.published)
+      and tolerance == campaign.reference.tolerance
+      and any benchmarks.combine(_, allowed) returned combined {
+        allowed == tolerance and identical(combined, observed)
+      }
+      and any results.to_csv<report.Line>(printed) returned csv {
+        printed == lines and csv.bytes == text
+      }
+  }
+}
+
 // Prints the report, or saves it if there's an output, and returns the exit code.
 pub fn run(campaign: Campaign, output: Output?) -> u8 {
-  // All that's printed is the CSV of the lines for this campaign's published heights and tolerance.
+  // Nothing but the report is printed or saved, and it's the same text either way.
   claim never uses Stdout except [io.write_stdout]
   claim io.write_stdout.calls.size <= 1
-  claim before io.write_stdout(text) {
-    any report.tabulate(observed, published, tolerance) returned lines {
-      identical(published, campaign.reference.published)
-        and tolerance == campaign.reference.tolerance
-        and any benchmarks.combine(_, allowed) returned combined {
-          allowed == tolerance and identical(combined, observed)
-        }
-        and any results.to_csv<report.Line>(printed) returned csv {
-          printed == lines and csv.bytes == text
-        }
-    }
-  }
+  claim before io.write_stdout(text) { output is none and is_report(text, campaign) }
+  claim before Output.save(_, text) { output is not none and is_report(text, campaign) }
+
+  // An exit code of 0 or 3 never passes off an earlier file as this run's report.
+  claim if succeeds and output is not none { Output.save returned _ }
 
   folder = campaign.opened.stat() else fail io.error(campaign.folder, :missing)
 
