@@ -70,9 +70,7 @@ fn for_each_row(bytes: [u8], columns: [Str], visit: fn(Row) fails Mistake) {
     []
   }
 
-  for index, column in columns {
-    invariant index == 0 or not names.is_empty()
-
+  for column in columns {
     match names.count(name => name == column) {
       0 => fail Mistake { message: "it has no {column} column" }
       1 => {}
