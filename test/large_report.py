@@ -1,7 +1,7 @@
 #!/usr/bin/env python3
 """Has $PROGRAM report on a million rows, first of one benchmark and then of many, and kills the
-grid module partway through each. The answers are known from how the rows are made. The longer report
-is then saved with --output, by runs that are cut short as they write and by one that isn't."""
+grid module partway through each. The answers are known from how the rows are made. The longer
+report is then saved with --output, by runs that are cut short and by one that isn't."""
 import filecmp
 import os
 import random
