@@ -63,20 +63,30 @@ A is only over the tolerance because the whole campaign is 20 mm high. C may hav
 
 A height and the bias are rounded to four places, with halves going up. Each row that's set aside or outside the grid gets a message on standard error.
 
-A file that has a mistake, can't be read or is known to be open for writing is left out whole, with a message. The rest is reported, and the exit code is 3 instead of 0. Save the report outside the campaign folder, or it's taken for an observation file.
+A file that has a mistake, can't be read or is known to be open for writing is left out whole, with a message. The rest is reported, and the exit code is 3 instead of 0.
+
+### Saving the report
+Add `--output FILE` to save the report as FILE, and print nothing to standard output:
+
+    tmp/main --grid testdata/geoid.asc --published tmp/marks.csv --tolerance 0.02 --report --output tmp/latest.csv tmp/season
+
+FILE is created or replaced, and is always either as it was or the whole new report, even if the command is killed or the disk fills. The messages and exit codes are the same, so a report that left a file out is saved too. A run that has no report to print leaves FILE alone, whereas the shell's `>` would have emptied it. `--output` needs `--report`.
+
+If the report can't be saved, the command says why and exits with 1. FILE's folder has to exist already. **FILE can't be in the campaign folder or below it,** which a report never changes, and can't be the grid or the published heights. If you do use `>`, keep that file out of the campaign folder too, or it's taken for an observation file.
 
 ## What's proved
 - **Separations.** Each row's separation is interpolated from four nodes that the Rust module gave for that row's point. It's between the smallest and largest of their values, and is their bilinear interpolation to the nearest tenth of a millimetre.
 - **Edges.** Each observation gets one row, in order, which has a height if the point is within the edges that the module reported, and none otherwise. Nothing is extrapolated.
 - **Heights and flags.** In each row, the leveled height is exactly the ellipsoidal height minus the separation, and the difference is exactly that minus the benchmark's published height. It's flagged when it exceeds the tolerance, and only then.
 - **Options.** Every file is converted with the tolerance on the command line, and with the published heights and the grid from the files that it names. A run asks for each of those two only once, and converts nothing unless it has at least one published height.
-- **What's saved.** The command saves nothing but results, and a results file is the CSV of all the rows for the observations that were read from the file of the same name.
+- **What's saved.** The command saves nothing but results and the report that `--output` asks for. A results file is the CSV of all the rows for the observations that were read from the file of the same name.
 - **Cut files.** Nothing is saved or reported from an observation file that doesn't end with a line break, and nothing is compared against a published file that doesn't.
-- **No second writing.** The command never replaces or removes a file. It only saves whole files under free names, so no results are written over.
+- **No second writing.** Results are only saved whole, under free names, so none are written over by other results. The command removes no file, and replaces none but the one that `--output` names.
 - **A report's heights.** A benchmark's height is the rounded mean of the occupations that are kept, and is within the tolerance of each. If all its occupations are within the tolerance of their mean, all are kept.
 - **A report's lines.** There's one for each benchmark that's published or observed, in order of name. Its difference and residual follow exactly from its other numbers, and so do its advice and whether it exceeds the tolerance.
 - **Order and repeats.** The same benchmarks with the same occupations give the same lines, however the converted rows are ordered, repeated or divided among files.
-- **A report only reads.** It writes no file, makes no folder, and doesn't take the lock that keeps another copy out.
+- **A report only reads the campaign.** It writes no file but the one that `--output` names, makes no folder, and doesn't take the lock that keeps another copy out. That file is only saved once the system has said that it's outside the campaign folder, and isn't the grid or the published heights.
+- **Saving a report.** With `--output`, the text that would have been printed is handed to the function that saves it, and nothing is printed. A report only exits with 0 or 3 if the save has succeeded.
 
 Apart from that last line break, the proofs begin with the numbers that were read, and end with the rows that are handed to the CSV writer. They say what's in any results or report that's written, and not that one ever is.
 
@@ -93,3 +103,4 @@ Apart from that last line break, the proofs begin with the numbers that were rea
 - That removed results are written again, that a second copy is kept out, and that the command stops if its folder goes away.
 - In a report: which files are used or left out, just which occupations are set aside, the spread, the bias, which status a benchmark with no height gets, the messages and the exit code. The numbers are compared with a slow model, and checked on a million rows.
 - That a report survives crashes of the grid module, and that it and a copy that's watching don't disturb each other, wherever either is interrupted by the other.
+- That a saved report has just the bytes that would have been printed, and that FILE is as it was or whole through kills, power cuts, a full or failing disk and another run's save. That a run with no report leaves FILE alone, and that a link into the campaign folder is seen through. A link that's changed just as the report is saved, or a second mount of the folder, isn't noticed.
