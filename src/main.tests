@@ -1458,8 +1458,7 @@ test "whatever fails, a saved report is right for the files that it used" {
     before = io.list("camp")
     ended = simulate(() => run_command(saving_as("latest.csv")))
 
-    is_left_out = ended.stderr.contains("left out")
-    lines = if is_left_out {
+    lines = if ended.stderr.contains(`"day1.csv": left out`) {
       "A,0,0,,,116.0100,,not_seen,,,occupy\nB,0,0,,,215.7000,,not_seen,,,occupy"
     } else {
       report_on_first_part
@@ -1467,7 +1466,7 @@ test "whatever fails, a saved report is right for the files that it used" {
 
     is_saved = read_file("latest.csv") == "{report_header}{lines}\n"
     if ended.exit_code is 0 | 3 {
-      expect is_saved and (ended.exit_code == 3) == is_left_out
+      expect is_saved and (ended.exit_code == 3) == ended.stderr.contains("left out")
     } else {
       expect is_saved or read_file("latest.csv") == earlier_report
     }
