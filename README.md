@@ -78,29 +78,34 @@ If the report can't be saved, the command says why and exits with 1. FILE's fold
 - **Separations.** Each row's separation is interpolated from four nodes that the Rust module gave for that row's point. It's between the smallest and largest of their values, and is their bilinear interpolation to the nearest tenth of a millimetre.
 - **Edges.** Each observation gets one row, in order, which has a height if the point is within the edges that the module reported, and none otherwise. Nothing is extrapolated.
 - **Heights and flags.** In each row, the leveled height is exactly the ellipsoidal height minus the separation, and the difference is exactly that minus the benchmark's published height. It's flagged when it exceeds the tolerance, and only then.
-- **Options.** Every file is converted with the tolerance on the command line, and with the published heights and the grid from the files that it names. A run asks for each of those two only once, and converts nothing unless it has at least one published height.
-- **What's saved.** The command saves nothing but results and the report that `--output` asks for. A results file is the CSV of all the rows for the observations that were read from the file of the same name.
-- **Cut files.** Nothing is saved or reported from an observation file that doesn't end with a line break, and nothing is compared against a published file that doesn't.
-- **No second writing.** Results are only saved whole, under free names, so none are written over by other results. The command removes no file, and replaces none but the one that `--output` names.
-- **A report's heights.** A benchmark's height is the rounded mean of the occupations that are kept, and is within the tolerance of each. If all its occupations are within the tolerance of their mean, all are kept.
-- **A report's lines.** There's one for each benchmark that's published or observed, in order of name. Its difference and residual follow exactly from its other numbers, and so do its advice and whether it exceeds the tolerance.
-- **Order and repeats.** The same benchmarks with the same occupations give the same lines, however the converted rows are ordered, repeated or divided among files.
-- **A report only reads the campaign.** It writes no file but the one that `--output` names, makes no folder, and doesn't take the lock that keeps another copy out. That file is only saved once the system has said that it's outside the campaign folder, and isn't the grid or the published heights.
-- **Saving a report.** With `--output`, the text that would have been printed is handed to the function that saves it, and nothing is printed. A report only exits with 0 or 3 if the save has succeeded.
+- **Options.** Every file is converted with the tolerance, the published heights and the grid that the command line gives. A run loads the heights and the grid once, apart from reloading the grid after a crash. It converts nothing unless it has at least one published height.
+- **What's saved.** The command saves nothing but results and the report that `--output` asks for. A results file has a row for each observation that was read from the file of the same name.
+- **Cut files.** Nothing is converted from an observation file that doesn't end with a line break, and nothing is compared against a published file that doesn't.
+- **No second writing.** Results are only saved under a name that's free, so they never replace earlier results. The command removes none of your files, and replaces only the one that `--output` names.
+- **A report's heights.** A benchmark's height is the rounded mean of the occupations that are kept, and is within the tolerance of each. If all the occupations that were counted are within the tolerance of their mean, all are kept.
+- **A report's lines.** There's one for each benchmark that's published or has a row in the files that are used, in order of name. Its difference, any residual, its advice and whether it exceeds the tolerance all follow exactly from the rest of the line.
+- **Order and repeats.** The same benchmarks with the same occupations give the same lines, however their rows are ordered, repeated or divided among the files that are used.
+- **A report only reads the campaign.** It writes no file but the one that `--output` names, makes no folder, and doesn't take the lock that keeps another copy out. Before it saves that file, it checks that the file is outside the campaign folder, and isn't the grid or the published heights.
+- **Saving a report.** With `--output`, nothing goes to standard output, and the exit code is only 0 or 3 if the save succeeded.
 
-Apart from that last line break, the proofs begin with the numbers that were read, and end with the rows that are handed to the CSV writer. They say what's in any results or report that's written, and not that one ever is.
+The proofs stop short in four places, where there are only tests:
+- **Reading and writing.** Apart from the last line break, the proofs begin with the numbers that were read, and end before the rows are turned into CSV. They don't show that a file ever gets its results.
+- **What goes into a report.** It isn't proved that every usable file is used, or that every occupation in those files is counted.
+- **The bias.** It isn't proved that the bias is right, or that a line has one when it should. A `suspect` depends on both.
+- **The disk.** The proofs say which saves are asked for, and trust Stet's library to make them. So it isn't proved that results or a saved report are whole after a kill, a power cut or a full disk, or that a saved report has just the bytes that would have been printed.
 
-**Checked at run time.** The Rust module isn't proved, so the first two rest on a check of each answer: its four nodes surround the point and lie within the edges that it reported, and it only refuses a point outside them. Each answer is also checked to have no node of -88.8888. The module itself refuses to reload after a crash if the grid file's checksum has changed. The limits in package.stet stop a symbolic link from leading out of the campaign folder.
+**Checked at run time.** The Rust module isn't proved, so the rules on separations and edges rest on a check of each of its answers. The four nodes have to surround the point and lie within the edges that it reported, and none may be -88.8888. It may only refuse a point outside those edges. The module itself refuses to reload after a crash if the grid file's checksum has changed. A symbolic link that leads out of the campaign folder is never followed, even to the grid or the published heights.
 
-**Only tested.**
+**Also only tested.**
 - That the Rust module reads the edges and the nodes' values correctly, and that the four nodes it gives are neighbors. It's compared with a model on made-up grids south of the equator, across it, Greenwich and the 180th meridian, and around the globe, and with exact fractions on a grid of 8.6 million nodes. No real NGS file has been tried.
-- That a grid with a missing node is refused at the start, however the mark is spelled.
+- That a grid with a node of -88.8888 is refused at the start, however that number is spelled.
 - That a run keeps to its grid when the file is edited, even if the module then crashes.
-- Reading and rounding numbers, reading and writing CSV, which way a half is rounded, and the counts in the summary.
+- How the numbers in a file are rounded, which way half a unit of separation goes, and the counts in the message for each converted file.
 - That a file that's cut just after a line break inside quotes is refused too.
 - Which files are observations, and that results go in results/ in the folder that the run locked, even if another has taken its place.
-- That every file is noticed, even in a burst or when the system doesn't report it, is left until it's closed and has settled, and does get its results through crashes of the grid module, kills, power cuts and a full disk. Other users' files and network folders are only simulated.
+- That every file is noticed, even in a burst or when the system doesn't report it, and is left until it's closed and has settled. That it gets its results through crashes of the grid module, kills, power cuts and a full disk. Other users' files and network folders are only simulated.
 - That removed results are written again, that a second copy is kept out, and that the command stops if its folder goes away.
-- In a report: which files are used or left out, just which occupations are set aside, the spread, the bias, which status a benchmark with no height gets, the messages and the exit code. The numbers are compared with a slow model, and checked on a million rows.
-- That a report survives crashes of the grid module, and that it and a copy that's watching don't disturb each other, wherever either is interrupted by the other.
-- That a saved report has just the bytes that would have been printed, and that FILE is as it was or whole through kills, power cuts, a full or failing disk and another run's save. That a run with no report leaves FILE alone, and that a link into the campaign folder is seen through. A link that's changed just as the report is saved, or a second mount of the folder, isn't noticed.
+- In a report: just which occupations are set aside, the spread, which status a benchmark with no height gets, the messages and the exit code. The numbers are compared with a slow model, and checked on a million rows.
+- That a report survives crashes of the grid module, and that a report and a copy that's watching don't disturb each other.
+- That a run with no report leaves FILE alone, and that FILE stays whole when two runs save it at once.
+- That a FILE that leads into the campaign folder through a link is refused. A link that's changed just as the report is saved, or a second mount of the folder, isn't noticed.
