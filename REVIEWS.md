@@ -32,3 +32,48 @@ README.md or NOTES.md allows each of these. I tried them because they could hurt
 - **Watching.** A held upload, a write through a hard link, removed results, a campaign inside another, 600 reports beside a watcher, `nohup`, a pause and a closed standard error.
 - **Size.** A report takes 4 s on a million occupations of one benchmark, and 1 s on 30,000 files. A burst of 30,000 files is converted in 18 s.
 - **Not tried.** Another user's files, a network folder, a second mount, a real full disk and a real NGS grid.
+
+## 2027-01-07, a second review, at 3a882c0
+Two bugs: one crash of the grid module can end the command, and a node can be rounded the wrong way. I found no lost data. No code has changed since the review above, so its bug is still open.
+
+### Bugs
+**1. One crash of the grid module ends the command, if the grid takes more than about 14 s to reload.** This uses a global grid at 2.5 minutes (336 MB), and ten busy loops to stand for a slow or busy machine. With a good pub.csv and day1.csv in the current folder:
+
+    python3 -c "
+    print('-90 0 0.0416666666666667 0.0416666666666667 4321 8641 1')
+    for _ in range(4321): print(' -16.0000' * 8641)" > big.asc
+    mkdir camp
+    for _ in $(seq 10); do timeout 90 taskset -c 0 sh -c 'while :; do :; done' & done
+    taskset -c 0 tmp/main --grid big.asc --published pub.csv --tolerance 0.02 camp &
+    # Once it says "watching", kill the module and drop in a file.
+    kill -9 $(pgrep -P $(pgrep -P $!))
+    cp day1.csv camp/
+
+- **The right answer** is to reload the grid, write day1.csv's results and go on watching. SPEC.md says that results are written "even if the grid module restarts", and README.md says that the module "has no time limit". It crashed just once, and the same grid had loaded at the start, in 23 s.
+- **The program** says `the library is still restarting after 10000 ms` five times, at 10, 11, 12, 13 and 14 s into the one reload. It then says `the grid module keeps failing, so day1.csv isn't converted`, and exits with 1. Nothing more is converted until someone restarts it. A report whose module is killed exits with 1 too, and prints nothing.
+- **It also happens with no busy loops.** A global grid at one minute (2.1 GB) that took 17 s to load failed in both of two runs. Grids that reloaded in under 14 s survived.
+
+**2. A node that's halfway between two tenths of a millimetre may be rounded down.** It's only 0.1 mm, and only in a grid with five or more places, but it can change a flag. Take the observation `A,40,-106,100`, a published height of 80.3413, a tolerance of 0.02 and this grid:
+
+    40 254 1 1 2 2 1
+    19.63865 19.63865
+    19.63865 19.63865
+
+- **The right answer** is a separation of 19.6387, a difference of 0.0200 and `ok`. NOTES.md says that a separation that falls halfway is rounded up, and the same number in a CSV file is read as 19.6387.
+- **The program** writes a separation of 19.6386, a difference of 0.0201 and `exceeds_tolerance`. Yet 19.63875 does go up. Of 2,000 random halfway nodes of either sign, 135 were rounded differently from the same number in a CSV file.
+
+### For the owner to decide
+1. **Two ditto marks lose a row, with no warning.** In a file with a column of notes, the rows `A,40,-106,100.01,"` and `B,40.25,-105.875,200,"` are read as one, since CSV takes all that's between the quotes for A's note. B, which is 75 mm off, is missing from the results, and a report calls it `not_seen` and exits with 0. Only a file that's typed by hand would have this.
+2. **Occupations far apart can confirm each other.** `A,40,-106,100` and `A,41,-106,101.9` are 111 km apart, and give A a confirmed height with no message. Positions are never compared, so a mislabeled mark only shows if its height differs.
+3. **Renaming the folder that the command was started in stops a later reload.** With relative paths, it goes on converting after the rename. At the module's next crash, it fails five times with `??????????Permission denied`, and exits with 1. This is another way into item 7 above.
+4. **A name such as `=1+1` goes into the CSV as it is,** and a spreadsheet would take it for a formula. A terminal's escape codes in a name are printed as they are too.
+
+### What I tried
+- **Reloads.** Grids of 37 and 233 million nodes, and 60 crashes under one watcher, which leaked no open files. The grid, its folder and the program were each replaced by a copy before a crash.
+- **Failing disks,** by injecting errors into the built program's system calls: a full disk, a failed sync, listing, lock or watch, no hard links, and a system that can't say whether an upload is open. Results and FILE were always whole or untouched.
+- **Command lines.** Other orders, repeated options, 13 spellings of the tolerance, about 20 of CAMPAIGN, links that stay inside it, published heights from a pipe, and an empty environment.
+- **Streams.** Standard output closed or full, and 100,000 lines of report and messages through a slow pipe, blocking or not.
+- **Other programs.** 3,500 reports while a writer kept opening the file, a lease such as a file server holds, an upload through a memory mapping, files swapped as they settle, dates in 1901 and 2090, and results/ moved away.
+- **Text.** NULs, decimal commas, line breaks in names, 200,000 columns, a cell of 100 MB and six grid headers.
+- **Size.** With 150,000 files and 1.5 million published heights, a report takes 8 s, converting them takes 105 s, and a restart catches up in 16 s.
+- **Not tried.** A real second user, network folder, full disk or NGS grid. I didn't check README.md's "What's proved" again.
