@@ -122,6 +122,7 @@ saving.wait()
 assert latest() == "yesterday\n" or filecmp.cmp("office/latest.csv", "report", shallow=False)
 
 saving = start_saving()
-assert saving.communicate(timeout=240) == (b"", b"") and saving.returncode == 0
+said = saving.communicate(timeout=240)
+assert said == (b"", b"") and saving.returncode == 0, (said, saving.returncode)
 assert os.listdir("office") == ["latest.csv"]
 assert filecmp.cmp("office/latest.csv", "report", shallow=False)
