@@ -48,6 +48,18 @@ test "a quote that isn't closed is a mistake, and doesn't hide the rows after it
   expect mistake_of("{header}A,40,-105,1\n\"B,40,-105,1\nC,40,-105,1\n").contains("isn't closed")
 }
 
+const ditto_mistake =
+  "a quoted value has both a comma and a line break. Its quote may be a ditto mark"
+
+test "a quoted value with both a comma and a line break is a mistake, where its row begins" {
+  value = each("\",\n\"", "\"a\r\nb, c\"", "\"a, b\rc\"", "\"a,\"\"\n\nb\"")
+  expect mistake_of("{header}\n\"A\n1\",40,-105,1\n{value},40,-105,1\n")
+    == "line 5: {ditto_mistake}"
+  expect mistake_of("note,{header}{value},\"A\n1\",40,-105,1\n") == "line 2: {ditto_mistake}"
+  expect mistake_of("{header}A,40,-105,1,{value}\n") == "line 2: {ditto_mistake}"
+  expect mistake_of("\n{value},{header}x,A,40,-105,1\n") == "line 2: {ditto_mistake}"
+}
+
 test "a benchmark may be observed more than once" {
   expect read_observations("{header}A,40,-105,1\nA,40,-105,2\n").size == 2
   expect read_observations("{header}A,40,-105,1\nA,40,-105,1\n").size == 2
@@ -112,6 +124,7 @@ test "a missing line break is reported ahead of any other mistake in a text" {
     "{header}A,40,-105,1\n ",
     "{header}A,north,-105,1\nB,40,-105,1",
     "{header}\"A",
+    "{header}\",40,-105,1\n\",40,-105,1",
     "benchmark,lat",
     "\u{feff}",
   )

@@ -1099,6 +1099,57 @@ test "a report leaves out the whole of a file that has a mistake" {
   })
 }
 
+const with_dittos = """
+  benchmark,notes,latitude,longitude,ellipsoidal_height
+  C,brass disk,40.5,-105.5,300
+  A,",40,-106,100.01
+  B,",40.25,-105.875,200
+
+  """
+
+test "a file with a pair of ditto marks gets no results, and is left out of a report" {
+  with_campaign(() => {
+    write_file("camp/day1.csv", first_part)
+    write_file("camp/day2.csv", with_dittos)
+    messages = expect_report(report_on_first_part, exit_code: 3)
+    expect messages.starts_with(`"day2.csv": left out: line 3: `) and messages.contains("ditto")
+
+    command = start_command(arguments)
+    wait(5s)
+    expect said(command).contains(`"day2.csv": not converted: line 3: `)
+    expect read_file("camp/results/day2.csv") is none
+  })
+}
+
+test "published heights with a pair of ditto marks are refused" {
+  published = "benchmark,height,notes\r\nC,316.28,brass disk\r\nA,116.01,\"\r\nB,215.7,\"\r\n"
+  expect_published_refused(published, "ditto")
+}
+
+test "a quoted value may hold commas, or line breaks, or a ditto mark" {
+  with_campaign(() => {
+    write_file(
+      "camp/published.csv",
+      "benchmark,height,notes\nA,116.01,\"brass disk\nin rock\"\n\"B, north\",215.7,\"reset, 1987\"\n",
+    )
+    write_file(
+      "camp/day1.csv",
+      "benchmark,latitude,longitude,ellipsoidal_height,notes\n"
+        + "A,40,-106,100.01,\"windy, cold\"\n"
+        + "\"B, north\",40.25,-105.875,200,\"tripod\nmoved\"\n"
+        + "C,40.5,-105.5,300,\"\"\"\"\n"
+        + "D,40,-106,50,\"\"\"\"\n",
+    )
+    messages = expect_report("""
+      A,1,1,,116.0100,116.0100,0.0000,ok,,,occupy
+      "B, north",1,1,,215.7750,215.7000,0.0750,exceeds_tolerance,,,occupy
+      C,1,1,,316.3000,,,unpublished,,,occupy
+      D,1,1,,66.0000,,,unpublished,,,occupy
+      """)
+    expect messages == ""
+  })
+}
+
 test "a report leaves out a file that can't be read" {
   with_campaign(() => {
     write_file("camp/day2.csv", first_part)
