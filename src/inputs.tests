@@ -60,6 +60,56 @@ test "a quoted value with both a comma and a line break is a mistake, where its 
   expect mistake_of("\n{value},{header}x,A,40,-105,1\n") == "line 2: {ditto_mistake}"
 }
 
+// Both kinds of file in one, with notes at each end of a row and in the middle.
+const typed_lines: List<Text> = [
+  "note,benchmark,latitude,longitude,note,ellipsoidal_height,height,note",
+  "x,A,41,-101,x,1,11,x",
+  "x,B,42,-102,x,2,12,x",
+  "x,C,43,-103,x,3,13,x",
+]
+
+type Place = alone | before | after
+type Stray { line: Size, column: Size, place: Place }
+
+fn every_stray() -> List<Stray> {
+  var strays = List<Stray>()
+  for line, typed in typed_lines {
+    for column in 0..typed.split(',').count() {
+      for place in Place.all { strays.push(Stray { line, column, place }) }
+    }
+  }
+
+  strays
+}
+
+fn typed_with(strays: [Stray], ending: Str) -> Text {
+  var lines = typed_lines.map(line => line.split(',').map(value => "{value}"))
+  for stray in strays {
+    edit value = lines[stray.line][stray.column]
+    value = match stray.place {
+      :alone => "\""
+      :before => "\"{value}"
+      :after => "{value}\""
+    }
+  }
+
+  lines.map(values => values.join(",")).join(ending) + "\n"
+}
+
+test "wherever two stray quotes fall, a file is refused, or each benchmark has its own numbers" {
+  ending = each("\n", "\r\n", "\n\n", "\r")
+  observations = read_observations(typed_with([], "\n"))
+  published = read_published(typed_with([], "\n"))
+  strays = every_stray()
+  for at, first in strays {
+    for second in strays[at..] {
+      text = typed_with([first, second], ending)
+      expect (read_observations(text) catch _ { observations }) == observations
+      expect (read_published(text) catch _ { published }) == published
+    }
+  }
+}
+
 test "a benchmark may be observed more than once" {
   expect read_observations("{header}A,40,-105,1\nA,40,-105,2\n").size == 2
   expect read_observations("{header}A,40,-105,1\nA,40,-105,1\n").size == 2
