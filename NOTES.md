@@ -17,6 +17,7 @@
 11. A report changes nothing in the campaign folder, and never stops another copy from starting or from writing each file's results exactly once.
 12. A saved report is, byte for byte, the one that would have been printed. A run that would print none saves none.
 13. The file that `--output` names never holds part of a report. Even if the command is killed or the disk fills, it's either as it was or the whole new report.
+14. A stray pair of quotes never hides a row, or gives its numbers to another benchmark.
 
 ## Other rules
 - A point exactly on the grid's edge is converted. A billionth of a degree further out, it's refused.
@@ -27,7 +28,7 @@
 - A node is taken for -88.8888 once it's rounded, which goes by its first 16 digits or so. The header's numbers aren't nodes, and a point between nodes may have that separation.
 - A grid's longitudes don't wrap. One across Greenwich has to start at a negative longitude, since one that runs past 360 is refused. A global one has to repeat its first column at the end, or points in that last gap are refused.
 - The grid has to be a file, and not a pipe, with a path that's UTF-8.
-- CSV is UTF-8, with commas. Columns are found by name, in any order or case, and other columns, blank rows and spaces around a value, including no-break ones, are ignored. It's a mistake to repeat a column that's used, or to have more or fewer cells in a row than in the header. So is a space outside a value's quotes, a quote in an unquoted value (`5" bolt`), or a line that ends in a lone CR.
+- CSV is UTF-8, with commas. Columns are found by name, in any order or case, and other columns, blank rows and spaces around a value, including no-break ones, are ignored. It's a mistake to repeat a column that's used, or to have more or fewer cells in a row than in the header. So is a space outside a value's quotes, a quote in an unquoted value (`5" bolt`), or a line that ends in a lone CR. Inside quotes, a lone CR counts as a line break.
 - A CSV file's missing line break is reported ahead of any other mistake, unless the file is empty or isn't UTF-8. One that's cut inside a character is reported as not UTF-8. Any results that the file already has stay as they are.
 - Benchmark names have to match exactly, including case. A benchmark may be observed many times, but published only once.
 - A name that isn't published gets a height and the status `unpublished`, and is never flagged, since crews also occupy new marks. So does a name with a typo or an invisible character.

@@ -27,6 +27,8 @@ Heights and the tolerance are in metres. Angles are in decimal degrees, with nor
 
 **Every observation file and published file has to end with a line break,** LF or CRLF, or it's refused, since it may have been cut short. Add one if the file is complete. If the published file is refused, the command exits with 1 and converts nothing. A transfer that breaks exactly at the end of a line looks like a whole file, and is used without its later rows. So if a transfer may stall or break, use another name until it's complete.
 
+**A quoted value may hold commas or line breaks, but not both,** since that's how two ditto marks (`"`) would swallow a row. That goes for observation and published files, in every column and in the header. A file that breaks this rule is refused, with the line where the row begins. To keep a ditto mark, write it as `""""`.
+
 **The grid** is in the US National Geodetic Survey's ASCII format. Its first line has the latitude and longitude of the south-west node, the spacing of the rows and of the columns, the number of rows and of columns, and a 1. The separations follow, with rows from south to north, each from west to east.
 
 A grid can't have missing nodes. If one is -88.8888 when rounded to four places, a common mark for no data, or is beyond 200 m either way, the command gives the first such line, exits with 1 and converts nothing. Any other mark within 200 m is taken for a separation.
@@ -101,6 +103,7 @@ The proofs stop short in four places, where there are only tests:
 - That a grid with a node of -88.8888 is refused at the start, however that number is spelled.
 - That a run keeps to its grid when the file is edited, even if the module then crashes.
 - How the numbers in a file are rounded, which way half a unit of separation goes, and the counts in the message for each converted file.
+- That a stray pair of quotes never hides a row, or gives its numbers to another benchmark. Every pair of places in a small file is tried.
 - That a file that's cut just after a line break inside quotes is refused too.
 - Which files are observations, and that results go in results/ in the folder that the run locked, even if another has taken its place.
 - That every file is noticed, even in a burst or when the system doesn't report it, and is left until it's closed and has settled. That it gets its results through crashes of the grid module, kills, power cuts and a full disk. Other users' files and network folders are only simulated.

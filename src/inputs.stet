@@ -95,9 +95,19 @@ fn next_row(edit reader: csv.Reader) -> Bool {
 
   loop {
     has_row = reader.next() catch e { fail Mistake { message: "{e}" } }
-    if not has_row or reader.row.any(value => not value.is_blank()) { return has_row }
+    if not has_row { return false }
+    if reader.row.any(may_hide_row) {
+      reason: LogLine = "a quoted value has both a comma and a line break"
+      fail Mistake { message: "line {reader.line}: {reason}. Its quote may be a ditto mark" }
+    }
+
+    if reader.row.any(value => not value.is_blank()) { return true }
   }
 }
+
+// CSV takes all that's between two ditto marks (") for one value, even the rest of one row and the
+// start of another.
+fn may_hide_row(value: Text) -> Bool { value.has(',') and (value.has('\n') or value.has('\r')) }
 
 fn cell(row: Row, column: Str) -> Str {
   index =
