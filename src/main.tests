@@ -1048,18 +1048,46 @@ test "a report only reads observation files, and not their results" {
   })
 }
 
-test "a report with no observations lists the published benchmarks, in order of their bytes" {
+test "a report whose rows are all outside the grid lists the benchmarks, in order of their bytes" {
   with_campaign(() => {
     publish("a1,1\nÉ1,2\nB2,3\n\"B, north\",4\nB10,-5\n")
-    write_file("camp/notes.txt", "Nothing yet.\n")
+    observe("day1.csv", "B2,42,-106,400\n")
     messages = expect_report("""
       "B, north",0,0,,,4.0000,,not_seen,,,occupy
       B10,0,0,,,-5.0000,,not_seen,,,occupy
-      B2,0,0,,,3.0000,,not_seen,,,occupy
+      B2,0,0,,,3.0000,,outside_grid,,,
       a1,0,0,,,1.0000,,not_seen,,,occupy
       É1,0,0,,,2.0000,,not_seen,,,occupy
       """)
-    expect messages == ""
+    expect messages == "\"day1.csv\": B2: 42.000000000, -106.000000000 is outside the grid\n"
+  })
+}
+
+const nothing_to_report = "heights: \"camp\": there are no observations to report\n"
+
+test "a report that finds no observation files is neither printed nor saved" {
+  with_campaign(() => {
+    write_file("latest.csv", earlier_report)
+    write_file(each("camp/notes.txt", "camp/week1/day1.csv", "camp/old.csv/day1.csv"), observations)
+    options = each("{report_arguments}", saving_as("latest.csv"), saving_as("new.csv"))
+    expect run_command(options) == CommandResult { exit_code: 1, stderr: nothing_to_report }
+    expect read_file("latest.csv") == earlier_report and read_file("new.csv") is none
+  })
+}
+
+test "a report that leaves every file out says why, and is neither printed nor saved" {
+  with_campaign(() => {
+    write_file("latest.csv", earlier_report)
+    observe("day1.csv", "A,40,-106,10")
+    observe("day2.csv", "")
+    left_out = """
+      "day1.csv": left out: {cut_short}. If it's complete, add a line break
+      "day2.csv": left out: it has no observations
+
+      """
+    expect run_command(each("{report_arguments}", saving_as("latest.csv")))
+      == CommandResult { exit_code: 1, stderr: left_out + nothing_to_report }
+    expect read_file("latest.csv") == earlier_report
   })
 }
 
