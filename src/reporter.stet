@@ -9,13 +9,16 @@ import ./results
 
 const left_out_exit_code = 3
 
-// Whether the text is the CSV of the lines for this campaign's published heights and tolerance.
+// Whether the text is the CSV of the lines for this campaign's published heights and tolerance, and
+// for some files that have at least one row.
 spec fn is_report(text: [u8], campaign: Campaign) -> Bool {
   any report.tabulate(observed, published, tolerance) returned lines {
     identical(published, campaign.reference.published)
       and tolerance == campaign.reference.tolerance
-      and any benchmarks.combine(_, allowed) returned combined {
-        allowed == tolerance and identical(combined, observed)
+      and any benchmarks.combine(files, allowed) returned combined {
+        allowed == tolerance
+          and identical(combined, observed)
+          and any file in files { not file.rows.is_empty() }
       }
       and any results.to_csv<report.Line>(printed) returned csv {
         printed == lines and csv.bytes == text
