@@ -18,6 +18,7 @@
 12. A saved report is, byte for byte, the one that would have been printed. A run that would print none saves none.
 13. The file that `--output` names never holds part of a report. Even if the command is killed or the disk fills, it's either as it was or the whole new report.
 14. A stray pair of quotes never hides a row, or gives its numbers to another benchmark.
+15. A report that used no observations is never printed or saved.
 
 ## Other rules
 - A point exactly on the grid's edge is converted. A billionth of a degree further out, it's refused.
@@ -47,4 +48,4 @@
 - A report is saved as a hidden file beside FILE, which is then renamed. So both FILE and its folder have to be writable, and a pipe or a device is refused, except for /dev/null. A kill may leave the hidden file until the next save.
 - FILE keeps its permissions. If it's a symbolic link, the link stays, and the file that it leads to is replaced or created. Of two runs that save to one FILE, the last to finish wins.
 - FILE is only looked at once the report is ready. If the disk fails just after the rename, the exit code is 1 although FILE holds the new report.
-- Messages go to standard error. The exit code is 2 for a wrong command line, which includes `--output` without `--report`, and 3 for a report that left a file out. It's 1 if the grid or the published heights can't be read or are refused, another copy is watching the folder (unless this is a report), the folder goes away or is replaced (an idle command notices within five seconds), the grid module fails five attempts at one file, or a report can't be printed or saved. It's 101 if the module crashes during the first load, or the process that restarts it is killed.
+- Messages go to standard error. The exit code is 2 for a wrong command line, which includes `--output` without `--report`, and 3 for a report that left a file out. It's 1 if the grid or the published heights can't be read or are refused, another copy is watching the folder (unless this is a report), the folder goes away or is replaced (an idle command notices within five seconds), the grid module fails five attempts at one file, or a report has no file to use, or can't be printed or saved. It's 101 if the module crashes during the first load, or the process that restarts it is killed.

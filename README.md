@@ -67,6 +67,8 @@ A height and the bias are rounded to four places, with halves going up. Each row
 
 A file that has a mistake, can't be read or is known to be open for writing is left out whole, with a message. The rest is reported, and the exit code is 3 instead of 0.
 
+**A report needs at least one file that it can use.** If there's none, or all are left out, it prints and saves nothing, says that there are `no observations to report`, and exits with 1. A file whose rows are all outside the grid still counts as used.
+
 ### Saving the report
 Add `--output FILE` to save the report as FILE, and print nothing to standard output:
 
@@ -87,6 +89,7 @@ If the report can't be saved, the command says why and exits with 1. FILE's fold
 - **A report's heights.** A benchmark's height is the rounded mean of the occupations that are kept, and is within the tolerance of each. If all the occupations that were counted are within the tolerance of their mean, all are kept.
 - **A report's lines.** There's one for each benchmark that's published or has a row in the files that are used, in order of name. Its difference, any residual, its advice and whether it exceeds the tolerance all follow exactly from the rest of the line.
 - **Order and repeats.** The same benchmarks with the same occupations give the same lines, however their rows are ordered, repeated or divided among the files that are used.
+- **No report on nothing.** A report is only printed or saved if the files that it used have at least one row.
 - **A report only reads the campaign.** It writes no file but the one that `--output` names, makes no folder, and doesn't take the lock that keeps another copy out. Before it saves that file, it checks that the file is outside the campaign folder, and isn't the grid or the published heights.
 - **Saving a report.** With `--output`, nothing goes to standard output, and the exit code is only 0 or 3 if the save succeeded.
 

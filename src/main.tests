@@ -1269,8 +1269,8 @@ test "whenever a file is renamed or sent again, a report has all of it or says t
     if ended.exit_code == 0 {
       expect ended.stdout == "{report_header}{report_on_observations}\n"
     } else {
-      expect ended.exit_code == 3 and ended.stderr.starts_with(`"day1.csv": left out: `)
-      expect ended.stdout.count("not_seen") == 2
+      expect ended.exit_code == 1 and ended.stderr.starts_with(`"day1.csv": left out: `)
+      expect ended.stdout == "" and ended.stderr.ends_with(nothing_to_report)
     }
   })
 }
@@ -1358,7 +1358,7 @@ test "whatever fails, a report is right for the files that it used, and changes 
         }
       }
 
-      expect (ended.exit_code == 3) == ended.stderr.contains("left out")
+      expect (ended.exit_code == 3) == ended.stderr.contains("left out") and is_left_out.has(false)
     } else {
       expect ended.stdout == ""
     }
@@ -1524,7 +1524,8 @@ test "a report isn't saved over the published heights" {
 
 test "through a kill, a power cut or a failing disk, a report is saved whole or not at all" {
   with_campaign(() => {
-    // With no observation files, no fault can leave one out and so change the report.
+    // With one observation file, a fault that leaves it out can't make a different report.
+    write_file("camp/day1.csv", observations)
     if each(false, true) { write_file("latest.csv", earlier_report) }
     check_all_or_nothing(saving_as("latest.csv"))
   })
@@ -1533,17 +1534,19 @@ test "through a kill, a power cut or a failing disk, a report is saved whole or 
 test "whatever fails, a saved report is right for the files that it used" {
   with_campaign(() => {
     write_file("camp/day1.csv", first_part)
+    observe("day2.csv", last_row)
     write_file("latest.csv", earlier_report)
     before = io.list("camp")
     ended = simulate(() => run_command(saving_as("latest.csv")))
 
-    lines = if ended.stderr.contains(`"day1.csv": left out`) {
-      "A,0,0,,,116.0100,,not_seen,,,occupy\nB,0,0,,,215.7000,,not_seen,,,occupy"
-    } else {
-      report_on_first_part
+    is_used = ["day1.csv", "day2.csv"].map(name => not ended.stderr.contains("{name}\": left out"))
+    lines = match (is_used[0], is_used[1]) {
+      (true, true) => report_on_observations
+      (true, false) => report_on_first_part
+      (false, _) => "A,0,0,,,116.0100,,not_seen,,,occupy\n{report_on_observations.lines()[1]}"
     }
 
-    is_saved = read_file("latest.csv") == "{report_header}{lines}\n"
+    is_saved = is_used.has(true) and read_file("latest.csv") == "{report_header}{lines}\n"
     if ended.exit_code is 0 | 3 {
       expect is_saved and (ended.exit_code == 3) == ended.stderr.contains("left out")
     } else {

@@ -9,6 +9,12 @@ import ./results
 
 const left_out_exit_code = 3
 
+pub data NothingToReport { folder: Path }
+
+pub NothingToReport is Shown {
+  fn text(self) -> LogLine { "{@folder.display()}: there are no observations to report" }
+}
+
 // Whether the text is the CSV of the lines for this campaign's published heights and tolerance, and
 // for some files that have at least one row.
 spec fn is_report(text: [u8], campaign: Campaign) -> Bool {
@@ -59,6 +65,7 @@ pub fn run(campaign: Campaign, output: Output?) -> u8 {
 
   reference = campaign.reference
   observed = benchmarks.combine(files, reference.tolerance)
+  if observed.is_empty() { fail NothingToReport { folder: campaign.folder } }
   for file in files { log_unused_rows(file, observed) }
 
   lines = report.tabulate(observed, reference.published, reference.tolerance)
