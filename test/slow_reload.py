@@ -1,0 +1,108 @@
+#!/usr/bin/env python3
+"""Kills $PROGRAM's grid module once, and makes the reload slow, both in a run that's watching and
+in a report. A lease on a file holds up whoever opens it, and shows when that happens."""
+import fcntl
+import os
+import signal
+import subprocess
+import time
+from concurrent.futures import ProcessPoolExecutor
+from pathlib import Path
+
+DELAY = 20  # In seconds. The runtime gives a call that doesn't ask for longer only 10.
+OBSERVATIONS = "benchmark,latitude,longitude,ellipsoidal_height\nA,40.5,-105.5,100\n"
+RESULT = "A,40.500000000,-105.500000000,100.0000,-17.5000,117.5000,117.4900,0.0100,ok"
+REPORTED = "A,1,1,,117.5000,117.4900,0.0100,ok,,,occupy"
+
+
+def lease(path):
+    """It lasts until the file is closed."""
+    signal.signal(signal.SIGIO, lambda *_: None)  # This comes when the file is wanted.
+    file = open(path)
+    fcntl.fcntl(file, fcntl.F_SETLEASE, fcntl.F_WRLCK)
+    return file
+
+
+def only_child(pid):
+    return int(subprocess.check_output(["pgrep", "-P", str(pid)]))
+
+
+class Run:
+    """The command, in a folder of its own, held up just as it's about to read its first file."""
+
+    def __init__(self, name, options):
+        self.folder = Path(name)
+        (self.folder / "camp").mkdir(parents=True)
+        self.grid = self.folder / "geoid.asc"
+        self.grid.write_text("40 254 1 1 2 2 1\n-16 -17\n-18 -19\n")
+        (self.folder / "published.csv").write_text("benchmark,height\nA,117.49\n")
+        (self.folder / "camp/day1.csv").write_text(OBSERVATIONS)
+        self.first_file = lease(self.folder / "camp/day1.csv")
+
+        arguments = f"--grid geoid.asc --published published.csv --tolerance 0.02 {options} camp"
+        self.program = subprocess.Popen(
+            [os.environ["PROGRAM"], *arguments.split()],
+            cwd=self.folder,
+            stdout=open(self.folder / "report", "w"),
+            stderr=open(self.folder / "log", "w"),
+        )
+
+    def log(self):
+        return (self.folder / "log").read_text()
+
+    def lines(self, name):
+        return (self.folder / name).read_text().splitlines()[1:]
+
+    def wait_for(self, condition):
+        deadline = time.monotonic() + 120
+        while not condition():
+            assert time.monotonic() < deadline and self.program.poll() is None, self.log()
+            time.sleep(0.05)
+
+    def wait_for_open(self, leased):
+        self.wait_for(lambda: fcntl.fcntl(leased, fcntl.F_GETLEASE) != fcntl.F_WRLCK)
+
+    def restarter(self):
+        return only_child(self.program.pid)
+
+    def module(self):
+        return only_child(self.restarter())
+
+    def crash(self):
+        os.kill(self.module(), signal.SIGKILL)
+        self.first_file.close()
+
+
+def slow_module(run):
+    with lease(run.grid) as grid:
+        run.crash()
+        run.wait_for_open(grid)
+        module = run.module()
+        os.kill(module, signal.SIGSTOP)
+    time.sleep(DELAY)
+    os.kill(module, signal.SIGCONT)
+
+
+def check(delay, options):
+    run = Run(delay.__name__ + options, options)
+    try:
+        run.wait_for_open(run.first_file)
+        delay(run)
+        if options == "--report":
+            assert run.program.wait(120) == 0 and run.lines("report") == [REPORTED], run.log()
+        else:
+            run.wait_for(lambda: ": converted" in run.log())
+            (run.folder / "camp/day2.csv").write_text(OBSERVATIONS)
+            run.wait_for(lambda: 'day2.csv": converted' in run.log())
+            assert run.log().count(": converted") == 2, run.log()
+            for name in ["day1.csv", "day2.csv"]:
+                assert run.lines(f"camp/results/{name}") == [RESULT]
+    finally:
+        run.program.kill()
+
+
+if __name__ == "__main__":
+    cases = [(slow_module, options) for options in ["", "--report"]]
+    with ProcessPoolExecutor(len(cases)) as pool:
+        for checked in [pool.submit(check, *case) for case in cases]:
+            checked.result()
