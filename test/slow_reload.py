@@ -1,6 +1,6 @@
 #!/usr/bin/env python3
-"""Kills $PROGRAM's grid module once, and makes the reload slow, both in a run that's watching and
-in a report. A lease on a file holds up whoever opens it, and shows when that happens."""
+"""Kills $PROGRAM's grid module, and makes each part of the reload slow in turn, both in a run that's
+watching and in a report. A lease on a file holds up whoever opens it, and shows when that is."""
 import fcntl
 import os
 import signal
@@ -73,14 +73,33 @@ class Run:
         self.first_file.close()
 
 
-def slow_module(run):
+def slow_start(run):
+    restarter = run.restarter()
+    os.kill(restarter, signal.SIGSTOP)
+    run.crash()
+    time.sleep(DELAY)
+    os.kill(restarter, signal.SIGCONT)
+
+
+def slow_disk(run):
+    with lease(run.grid) as grid:
+        run.crash()
+        run.wait_for_open(grid)
+        time.sleep(DELAY)
+
+
+def slow_module(run, ending=signal.SIGCONT):
     with lease(run.grid) as grid:
         run.crash()
         run.wait_for_open(grid)
         module = run.module()
         os.kill(module, signal.SIGSTOP)
     time.sleep(DELAY)
-    os.kill(module, signal.SIGCONT)
+    os.kill(module, ending)
+
+
+def second_crash(run):
+    slow_module(run, ending=signal.SIGKILL)
 
 
 def check(delay, options):
@@ -102,7 +121,8 @@ def check(delay, options):
 
 
 if __name__ == "__main__":
-    cases = [(slow_module, options) for options in ["", "--report"]]
+    delays = [slow_start, slow_disk, slow_module, second_crash]
+    cases = [(delay, options) for delay in delays for options in ["", "--report"]]
     with ProcessPoolExecutor(len(cases)) as pool:
         for checked in [pool.submit(check, *case) for case in cases]:
             checked.result()
