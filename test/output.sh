@@ -20,6 +20,7 @@ snapshot() { find camp geoid.asc published.csv -printf '%p %s %T@ %C@\n' | sort;
 
 mkdir camp office
 observations > camp/day1.csv
+observations > day1.csv  # One case takes this folder for the campaign's.
 ln -s ../office/latest.csv camp/latest.txt
 report camp > expected.csv
 before=$(snapshot)
