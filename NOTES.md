@@ -19,6 +19,7 @@
 13. The file that `--output` names never holds part of a report. Even if the command is killed or the disk fills, it's either as it was or the whole new report.
 14. A stray pair of quotes never hides a row, or gives its numbers to another benchmark.
 15. A report that used no observations is never printed or saved.
+16. A slow reload never costs a file its results.
 
 ## Other rules
 - A point exactly on the grid's edge is converted. A billionth of a degree further out, it's refused.

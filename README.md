@@ -33,7 +33,7 @@ Heights and the tolerance are in metres. Angles are in decimal degrees, with nor
 
 A grid can't have missing nodes. If one is -88.8888 when rounded to four places, a common mark for no data, or is beyond 200 m either way, the command gives the first such line, exits with 1 and converts nothing. Any other mark within 200 m is taken for a separation.
 
-The Rust module that reads the grid has no time limit. If it hangs and doesn't crash, the command waits with no message, and converts nothing.
+If the Rust module that holds the grid crashes, the grid is reloaded from its file, and the command waits for as long as that takes. If the reload keeps failing, as it does once the grid has been edited, the command exits with 1. The module has no time limit, so if it hangs and doesn't crash, the command waits with no message, and converts nothing.
 
 ## Reporting on the campaign
 With `--report`, the command prints one CSV report on all the observation files as they are now, and exits. It ignores results/ and changes nothing, so it can run while another copy is watching the folder.
@@ -112,6 +112,7 @@ The proofs stop short in four places, where there are only tests:
 - That every file is noticed, even in a burst or when the system doesn't report it, and is left until it's closed and has settled. That it gets its results through crashes of the grid module, kills, power cuts and a full disk. Other users' files and network folders are only simulated.
 - That removed results are written again, that a second copy is kept out, and that the command stops if its folder goes away.
 - In a report: just which occupations are set aside, the spread, which status a benchmark with no height gets, the messages and the exit code. The numbers are compared with a slow model, and checked on a million rows.
+- That a slow reload is waited for, whether watching or reporting. The built program is held up for 20 seconds at each stage of one.
 - That a report survives crashes of the grid module, and that a report and a copy that's watching don't disturb each other.
 - That a run with no report leaves FILE alone, and that FILE stays whole when two runs save it at once.
 - That a FILE that leads into the campaign folder through a link is refused. A link that's changed just as the report is saved, or a second mount of the folder, isn't noticed.

@@ -155,7 +155,10 @@ fn Campaign.convert_unless_changed(self, name: Str, seen: io.Stat) -> List<Row>?
 fn Campaign.convert_through_restarts(self, name: Str, observations: [Observation]) -> List<Row> {
   for attempt in 1..=max_attempts {
     if attempt > 1 { _ = tasks.sleep(restart_pause) }
-    return tasks.isolated(() => @reference.convert(observations)) catch stop {
+    return tasks.isolated(() => {
+      @reference.geoid.wait_until_loaded()
+      @reference.convert(observations)
+    }) catch stop {
       Log.line("{name}: attempt {attempt} of {max_attempts} was stopped: {stop}")
       continue
     }

@@ -24,6 +24,11 @@ pub fn Geoid.load(file: grants.Readable) -> Geoid {
   Geoid { grid: loaded, edges }
 }
 
+// Waits for as long as a reload takes. If it fails, this panics.
+pub fn Geoid.wait_until_loaded(self) {
+  if @grid.wait_until_loaded() is not :ok { panic("the grid module didn't answer") }
+}
+
 // Whether the position is on the grid, under any name for its longitude.
 pub spec fn Geoid.covers(self, position: Position) -> Bool {
   @edges.south <= position.latitude <= @edges.north and any turns in -2..=2 {

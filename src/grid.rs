@@ -48,6 +48,8 @@ impl Grid {
         Ok(Grid::parse(&text)?)
     }
 
+    pub fn wait_until_loaded(&self) {}
+
     pub fn edges(&self) -> Bounds {
         let (south, north) = self.latitudes.ends();
         let (west, east) = self.longitudes.ends();

@@ -15,6 +15,9 @@ pub port Grids {
   // same arguments, so it can't bring in another grid halfway through the work.
   Grid.load(file: grants.Readable, checksum: u64) -> Grid fails glue.LibraryError
 
+  // Does nothing, but waits for any reload. A call without `within` gives up on one after 10 s.
+  Grid.wait_until_loaded(self) readonly within forever
+
   // Where the outermost nodes are.
   Grid.edges(self) readonly -> Bounds
 
