@@ -156,7 +156,7 @@ fn Campaign.convert_through_restarts(self, name: Str, observations: [Observation
   for attempt in 1..=max_attempts {
     if attempt > 1 { _ = tasks.sleep(restart_pause) }
     return tasks.isolated(() => {
-      @reference.geoid.wait_until_loaded()
+      @reference.geoid.reload_if_lost()
       @reference.convert(observations)
     }) catch stop {
       Log.line("{name}: attempt {attempt} of {max_attempts} was stopped: {stop}")

@@ -2,9 +2,12 @@ import random
 import sim
 import tasks
 import ./cells { Cell }
+import ./testdata
 import ./units { Latitude }
 
-fn sample() -> Geoid { Geoid.load(grants.readable("testdata/geoid.asc")) }
+with Fs, Disk, FileInfo, FileControl = testdata.disk()
+
+fn sample() -> Geoid { Geoid.load("testdata/geoid.asc") }
 
 fn Geoid.at(self, latitude: Latitude, longitude: Longitude) -> Separation? {
   @separation_at(Position { latitude, longitude })
@@ -18,7 +21,7 @@ test "a longitude may be written either way" {
 }
 
 test "a grid that ends at Greenwich covers each name for it" {
-  geoid = Geoid.load(grants.readable("testdata/minutes.asc"))
+  geoid = Geoid.load("testdata/minutes.asc")
   expect geoid.at(24, each(0, 360, -360)) == 7
   expect geoid.at(24, 359.9) == 1
 }
@@ -92,7 +95,7 @@ test "matches a model in floating point" (latitude: NearLatitude, longitude: Nea
 // These lie south of the equator, and across it, Greenwich, the 180th meridian and the whole globe.
 const world = embed "../testdata/world/"
 
-fn from_world(name: Str) -> Geoid { Geoid.load(grants.readable("testdata/world/{name}")) }
+fn from_world(name: Str) -> Geoid { Geoid.load("testdata/world/{name}") }
 
 test "anywhere in the world, a grid matches the model at its nodes, and just beside them" {
   (name, contents) = each(world)
@@ -142,7 +145,7 @@ test "a global grid only covers its last gap if it repeats its first column" {
 
 // This grid's south-west node is at -88.8888, -88.8888.
 test "only a node's own value can be the mark for no data" {
-  geoid = Geoid.load(grants.readable("testdata/near-mark.asc"))
+  geoid = Geoid.load("testdata/near-mark.asc")
   expect geoid.at(-88.8888, -88.8888) == -88.8887 and geoid.at(-88.8888, -87.8888) == -88.8889
   expect geoid.at(-87.8888, -88.8888) == 88.8888
   expect geoid.at(-88.8888, -88.3888) == -88.8888

@@ -8,6 +8,7 @@
 mod stet;
 use std::error::Error;
 use std::hash::{DefaultHasher, Hasher};
+use std::sync::RwLock;
 use stet::*;
 
 // These are the scales and ranges of the types in units.stet.
@@ -20,43 +21,75 @@ const MAX_SEPARATION: f64 = 200.0;
 /// A common mark for a node with no data, -88.8888 m. `Node` in cells.stet leaves it out.
 const NO_DATA: i32 = -888_888;
 
-pub fn checksum(file: &str) -> Result<u64, Box<dyn Error>> {
-    Ok(hash(&std::fs::read_to_string(file)?))
-}
-
 /// This is the same in every process of one build, which is all that a reload needs.
-fn hash(text: &str) -> u64 {
+fn hash(bytes: &[u8]) -> u64 {
     let mut hasher = DefaultHasher::new();
-    hasher.write(text.as_bytes());
+    hasher.write(bytes);
     hasher.finish()
 }
 
 pub struct Grid {
+    nodes: RwLock<Option<Nodes>>,
+}
+
+impl Grid {
+    pub fn new() -> Grid {
+        Grid { nodes: RwLock::new(None) }
+    }
+
+    pub fn is_loaded(&self) -> bool {
+        self.nodes.read().unwrap().is_some()
+    }
+
+    pub fn load(
+        &self,
+        checksum: Option<u64>,
+        next_piece: impl Fn() -> Result<Vec<u8>, Stopped>,
+    ) -> Result<u64, Box<dyn Error>> {
+        let mut bytes = Vec::new();
+        while let piece @ [_, ..] = &next_piece()?[..] {
+            bytes.extend_from_slice(piece);
+        }
+
+        let found = hash(&bytes);
+        if checksum.is_some_and(|expected| expected != found) {
+            return Err("the grid file has changed since the command started".into());
+        }
+
+        let text = std::str::from_utf8(&bytes).map_err(|_| "it isn't UTF-8 text")?;
+        *self.nodes.write().unwrap() = Some(Nodes::parse(text)?);
+        Ok(found)
+    }
+
+    pub fn edges(&self) -> Bounds {
+        self.with_nodes(Nodes::edges)
+    }
+
+    pub fn cell_around(&self, point: &Position, _edges: &Bounds) -> Option<Cell> {
+        self.with_nodes(|nodes| nodes.cell_around(point))
+    }
+
+    fn with_nodes<T>(&self, ask: impl FnOnce(&Nodes) -> T) -> T {
+        let nodes = self.nodes.read().unwrap();
+        ask(nodes.as_ref().expect("the module has restarted, so the grid has to be reloaded"))
+    }
+}
+
+struct Nodes {
     latitudes: Axis,
     longitudes: Axis,
     /// In tenths of a millimetre, in the file's order.
     separations: Vec<i32>,
 }
 
-impl Grid {
-    pub fn load(file: &str, checksum: u64) -> Result<Grid, Box<dyn Error>> {
-        let text = std::fs::read_to_string(file)?;
-        if hash(&text) != checksum {
-            return Err("the grid file has changed since the command started".into());
-        }
-
-        Ok(Grid::parse(&text)?)
-    }
-
-    pub fn wait_until_loaded(&self) {}
-
-    pub fn edges(&self) -> Bounds {
+impl Nodes {
+    fn edges(&self) -> Bounds {
         let (south, north) = self.latitudes.ends();
         let (west, east) = self.longitudes.ends();
         Bounds { south, north, west, east }
     }
 
-    pub fn cell_around(&self, point: &Position, _edges: &Bounds) -> Option<Cell> {
+    fn cell_around(&self, point: &Position) -> Option<Cell> {
         let row = self.latitudes.interval_around(point.latitude)?;
         let column = self.longitudes.interval_around(point.longitude)?;
         Some(Cell {
@@ -77,7 +110,7 @@ impl Grid {
         Metres::from_units(self.separations[row * self.longitudes.nodes.len() + column].into())
     }
 
-    fn parse(text: &str) -> Result<Grid, String> {
+    fn parse(text: &str) -> Result<Nodes, String> {
         // Nothing else would show that the last number has lost some of its digits.
         if !text.ends_with('\n') {
             return Err("it doesn't end with a line break, so it may have been cut short".into());
@@ -112,7 +145,7 @@ impl Grid {
             return Err(format!("it has {found} separations for {rows} by {columns} nodes"));
         }
 
-        Ok(Grid {
+        Ok(Nodes {
             latitudes: Axis::new(header.south, header.row_spacing, rows, MAX_LATITUDE)
                 .ok_or("its latitudes should rise, and stay from -90 to 90")?,
             longitudes: Axis::new(header.west, header.column_spacing, columns, MAX_LONGITUDE)

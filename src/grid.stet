@@ -1,22 +1,22 @@
 // The Rust module that reads the grid file and finds the nodes around a point. grid.rs answers the
 // port, in a process of its own.
 import glue
-import grants
 import ./cells { Bounds, Cell }
 import ./units { Position }
 
-// A loaded grid, which the Rust module holds.
+// A grid that the Rust module holds. It's empty until it's loaded.
 pub foreign type Grid
 
 pub port Grids {
-  checksum(file: grants.Readable) readonly -> u64 fails glue.LibraryError
+  Grid.new() -> Grid
 
-  // Fails unless the file still has this checksum. A reload after a crash repeats the call with the
-  // same arguments, so it can't bring in another grid halfway through the work.
-  Grid.load(file: grants.Readable, checksum: u64) -> Grid fails glue.LibraryError
+  // This waits for the module to restart, where a call without `within` would give up after 10 s.
+  Grid.is_loaded(self) readonly within forever -> Bool
 
-  // Does nothing, but waits for any reload. A call without `within` gives up on one after 10 s.
-  Grid.wait_until_loaded(self) readonly within forever
+  // Reads a grid file's pieces, up to an empty one, and returns their checksum. It fails unless
+  // that's the one given, if any, so a reload can't bring in another grid halfway through the work.
+  Grid.load(self, checksum: u64?, next_piece: fn() -> List<u8> fails glue.Stopped) -> u64
+    fails glue.LibraryError
 
   // Where the outermost nodes are.
   Grid.edges(self) readonly -> Bounds

@@ -1,8 +1,24 @@
 // These tests call the real Rust module.
+import ./testdata
 import ./units { Degrees, Latitude, Longitude }
 
-fn load(file: grants.Readable) -> Grid { Grid.load(file, Grids.checksum(file)) }
-fn sample() -> Grid { load(grants.readable("testdata/geoid.asc")) }
+// The pieces are small, so that they split numbers.
+fn Grid.load_bytes(self, bytes: [u8], checksum: u64? = none) -> u64 {
+  var at = 0
+  @load(checksum, () => {
+    piece = copy bytes[at..].first_items(7)
+    at += piece.size
+    piece
+  })
+}
+
+fn load(bytes: [u8]) -> Grid {
+  grid = Grid.new()
+  _ = grid.load_bytes(bytes)
+  grid
+}
+
+fn sample() -> Grid { load(testdata.read("geoid.asc")) }
 
 fn Grid.cell_at(self, latitude: Latitude, longitude: Longitude) -> Cell? {
   @cell_around(Position { latitude, longitude }, @edges())
@@ -33,7 +49,7 @@ test "a point just beyond an edge gets no cell" {
 }
 
 test "a spacing of one minute ends on the node that it should" {
-  grid = load(grants.readable("testdata/minutes.asc"))
+  grid = load(testdata.read("minutes.asc"))
   expect grid.edges() == Bounds { south: 24, north: 24.016666667, west: -0.1, east: 0 }
   expect grid.cell_at(24, 0)?.north_east == 14.0001
 }
@@ -58,12 +74,17 @@ table Damaged | file: Str             | message: Str {
 
 test "a damaged grid is refused, with the reason" {
   damaged = each(Damaged.all)
-  expect load(grants.readable("testdata/damaged/{damaged.file}")) fails e
+  expect load(testdata.read("damaged/{damaged.file}")) fails e
     and e.message.starts_with(damaged.message)
 }
 
 test "a grid isn't loaded under another's checksum" {
-  checksum = Grids.checksum(grants.readable("testdata/minutes.asc"))
-  expect Grid.load(grants.readable("testdata/geoid.asc"), checksum) fails e
+  grid = Grid.new()
+  file = testdata.read("geoid.asc")
+  expect grid.load_bytes(file, Grid.new().load_bytes(testdata.read("minutes.asc"))) fails e
     and e.message.contains("has changed")
+  expect grid.is_loaded() == :ok(false)
+
+  _ = grid.load_bytes(file, Grid.new().load_bytes(file))
+  expect grid.is_loaded() == :ok(true)
 }

@@ -3,11 +3,12 @@
 // Runs until it's stopped, or makes one report. It needs no cleanup, so it leaves signals alone.
 import cli
 import file_details
-import grants
+import glue
 import io
 import ./campaign { Campaign, GridLost, names_of }
 import ./geoid { Geoid }
 import ./grid { Grids }
+import ./grid_file
 import ./inputs { Mistake }
 import ./output { Output }
 import ./reporter
@@ -59,8 +60,9 @@ spec fn was_not(path: Path, input: cli.File) -> Bool {
 // Nothing else is saved but results, which `Campaign.process` has its own claims about.
 claim never uses io.Folder.save_new except [Campaign.process]
 
-// There's no other way to load a grid than the one call in `run_in`.
-claim never uses Grids.load except [Geoid.load]
+// There's no other way to load a grid than the one call in `run_in`, and its reloads.
+claim never uses Grids.load except [grid_file.load]
+claim never uses grid_file.load except [Geoid.load, Geoid.reload_if_lost]
 
 // Every file is converted with the tolerance, the published heights and the grid that the command
 // line names.
@@ -96,9 +98,7 @@ spec fn was_read(published: Map<Text, Height>, file: cli.File) -> Bool {
 }
 
 spec fn was_loaded(geoid: Geoid, file: cli.File) -> Bool {
-  any Geoid.load(grant) returned loaded {
-    identical(grant, grants.readable(file.path())) and identical(loaded, geoid)
-  }
+  any Geoid.load(path) returned loaded { path == file.path() and identical(loaded, geoid) }
 }
 
 // Converts satellite heights to leveled heights, for each file that lands in a campaign folder.
@@ -155,7 +155,7 @@ fn run_in(take opened: io.Folder, options: Options) -> u8 {
     return io.report(1, "heights: {options.published}: {mistake}")
   }
 
-  geoid = Geoid.load(grants.readable(options.grid.path())) catch e {
+  geoid = Geoid.load(options.grid.path()) catch glue.LibraryError(e) {
     return io.report(1, "heights: {options.grid}: {e}")
   }
 

@@ -7,6 +7,7 @@ import server/scenarios {
   CommandResult, HostProcess, check_all_or_nothing, main_host, read_file, remove_file, run_command,
   set_disk_fault, start_command, wait, write_file,
 }
+import ./testdata
 
 with scenarios
 
@@ -30,7 +31,10 @@ const converted =
 
 fn with_campaign(scene: fn()) {
   published = "benchmark,height\nA,116.01\nB,215.7\n"
-  scenarios.run(main, autostart: false, files: [("camp/published.csv", published)], scene)
+  scenarios.run(main, autostart: false, files: [("camp/published.csv", published)], () => {
+    for (name, contents) in testdata.files { write_file("testdata/{name}", contents) }
+    scene()
+  })
 }
 
 // What the command has said since it started watching.
@@ -728,6 +732,44 @@ test "a file whose conversion is cut short is converted again, and written once"
     wait(1m)
     expect said(command).count("was stopped") == failures and said(command).count(converted) == 1
     expect read_file("camp/results/day1.csv") == expected
+  })
+}
+
+// The module then says what it would after a crash, so the next conversion reloads the grid.
+fn lose_grid(attempts: Int = 1) {
+  for _ in 0..attempts { Grids.is_loaded.answer_next(:ok(false)) }
+}
+
+test "a reload is waited for, however long the grid's disk takes" {
+  with_campaign(() => {
+    command = start_command(arguments)
+    wait(1s)
+    lose_grid()
+    set_disk_fault(:stalled("testdata/geoid.asc"))
+    write_file("camp/day1.csv", observations)
+    wait(each(1m, 3h))
+    expect said(command) == "" and command.exit_code() is none
+
+    set_disk_fault(:ok)
+    wait(1s)
+    expect said(command) == converted and read_file("camp/results/day1.csv") == expected
+  })
+}
+
+test "a reload that fails ends the command in a few seconds, and says why" {
+  with_campaign(() => {
+    command = start_command(arguments)
+    wait(1s)
+    lose_grid(attempts: 5)
+    reason = each("has changed", "no such file")
+    remove_file("testdata/geoid.asc")
+    if reason == "has changed" {
+      write_file("testdata/geoid.asc", testdata.read("minutes.asc"))
+    }
+
+    write_file("camp/day1.csv", observations)
+    expect command.wait_for_exit(7s) == 1 and not io.exists("camp/results")
+    expect said(command).count(reason) == 5 and said(command).contains("keeps failing")
   })
 }
 

@@ -1,5 +1,7 @@
-import grants
 import ./units { Position }
+import ./testdata
+
+with Fs, Disk, FileInfo, FileControl = testdata.disk()
 
 fn observed(benchmark: Str, height: Height) -> Observation {
   Observation {
@@ -17,7 +19,7 @@ test "a difference is flagged only beyond the tolerance, in either direction" {
 
 test "a results file has every kind of row" {
   reference = Reference {
-    geoid: Geoid.load(grants.readable("testdata/geoid.asc")),
+    geoid: Geoid.load("testdata/geoid.asc"),
     published: Map.of_pairs([("A", 116.01), ("007", 116), ("far", 5)]),
     tolerance: 0.02,
   }

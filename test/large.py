@@ -1,6 +1,6 @@
 #!/usr/bin/env python3
 """Runs $PROGRAM on a grid the size of GEOID18's and 300,000 observations, kills the grid module
-partway through, and checks every row against exact fractions."""
+partway through and again as it reloads, and checks every row against exact fractions."""
 import csv
 import os
 import random
@@ -75,6 +75,10 @@ def only_child(pid):
     return int(subprocess.check_output(["pgrep", "-P", str(pid)]))
 
 
+def has_module(pid):
+    return subprocess.getoutput(f"pgrep -P {only_child(pid)}") != ""
+
+
 def cpu_ticks(pid):
     with open(f"/proc/{pid}/stat") as stat:
         return sum(map(int, stat.read().rsplit(")", 1)[1].split()[11:13]))
@@ -92,7 +96,7 @@ def log():
         return file.read()
 
 
-def run_with_a_crash():
+def run_with_crashes():
     arguments = "--grid geoid.asc --published published.csv --tolerance 0.02 camp".split()
     program = subprocess.Popen([os.environ["PROGRAM"], *arguments], stderr=open("log", "w"))
     try:
@@ -101,7 +105,13 @@ def run_with_a_crash():
         idle = cpu_ticks(module)
         wait_for(lambda: cpu_ticks(module) >= idle + 3)
         os.kill(module, signal.SIGKILL)
+
+        wait_for(lambda: "attempt 1 of 5 was stopped" in log() and has_module(program.pid))
+        module = only_child(only_child(program.pid))
+        wait_for(lambda: cpu_ticks(module) >= 3)
+        os.kill(module, signal.SIGKILL)
         wait_for(lambda: ": converted" in log())
+        assert "attempt 2 of 5 was stopped" in log(), log()
         only_child(only_child(program.pid))  # The conversion needed a new module to finish.
     finally:
         program.terminate()
@@ -120,7 +130,7 @@ points = [
     for index in range(OBSERVATIONS)
 ]
 write_inputs(points)
-run_with_a_crash()
+run_with_crashes()
 
 assert os.listdir("camp/results") == ["all.csv"] and log().count(": converted") == 1, log()
 with open("camp/results/all.csv") as results:

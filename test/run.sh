@@ -5,6 +5,7 @@
 # Blank lines make the grid long, so that a checksum of just one part of it would show.
 { head -n 2 geoid.asc; yes '' | head -n 2000000; tail -n 1 geoid.asc; } > long.asc
 mv long.asc geoid.asc
+cp geoid.asc original.asc
 
 mkdir camp
 observations > camp/early.csv
@@ -29,30 +30,10 @@ expect_converted alias.csv
 # The program has a child that starts the grid module's process, and starts it again after a crash.
 grid_module() { pgrep -P "$(pgrep -P $heights)"; }
 
-# The module dies between two files.
+# The module dies between two files. In large.py, it dies during a conversion and a reload.
 kill -KILL "$(grid_module)"
 observations > camp/after.csv
 expect_converted after.csv
-
-# The module dies during a call. A pipe in the grid's place holds it there, as it reloads. The
-# runtime may repeat such a call by itself, so it can take a second kill to stop the attempt.
-kill_while_reloading() {
-  if grep -q 'during.csv.*attempt 1 of 5 was stopped' log; then return; fi
-  module=$(grid_module) || return 1
-  if ls -l "/proc/$module/fd" 2> /dev/null | grep -q geoid.asc; then kill -KILL "$module"; fi
-  return 1
-}
-
-mv geoid.asc original.asc
-mkfifo geoid.asc
-exec 4<> geoid.asc
-kill -KILL "$(grid_module)"
-observations > camp/during.csv
-wait_for kill_while_reloading
-cp original.asc restored.asc
-mv restored.asc geoid.asc
-exec 4>&-
-expect_converted during.csv
 
 # Touching a file counts as a change, so its removed results are written again. With -h, touch
 # only sets the time, and doesn't open it.
@@ -82,6 +63,17 @@ expect_one_grid() {
 
 expect_one_grid first-node.csv s/-16/-15/
 expect_one_grid last-node.csv s/-19/-10/
+
+# Nor does a reload wait for a pipe that has taken the grid's place.
+rm geoid.asc
+mkfifo geoid.asc
+kill -KILL "$(grid_module)"
+observations > camp/piped.csv
+expect_stop 'the grid module keeps failing'
+grep -q 'a pipe' log
+mv original.asc geoid.asc
+start
+expect_converted piped.csv
 
 mv camp elsewhere
 expect_stop 'no such file or folder'
