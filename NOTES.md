@@ -29,7 +29,7 @@
 - A grid is refused if it has a separation beyond 200 m either way, such as -999 for no data, or doesn't end with a line break. Only its first mistake is reported.
 - A node is taken for -88.8888 once it's rounded, which goes by its first 16 digits or so. The header's numbers aren't nodes, and a point between nodes may have that separation.
 - A grid's longitudes don't wrap. One across Greenwich has to start at a negative longitude, since one that runs past 360 is refused. A global one has to repeat its first column at the end, or points in that last gap are refused.
-- The grid has to be a file, and not a pipe, with a path that's UTF-8.
+- A grid is in /dev, /proc or /sys if its path begins that way, which includes /dev/shm. One that changes as it's loaded is refused. For one behind a link that leads out of the campaign folder, a line from the runtime about its limits comes before the command's own message.
 - CSV is UTF-8, with commas. Columns are found by name, in any order or case, and other columns, blank rows and spaces around a value, including no-break ones, are ignored. It's a mistake to repeat a column that's used, or to have more or fewer cells in a row than in the header. So is a space outside a value's quotes, a quote in an unquoted value (`5" bolt`), or a line that ends in a lone CR. Inside quotes, a lone CR counts as a line break.
 - A CSV file's missing line break is reported ahead of any other mistake, unless the file is empty or isn't UTF-8. One that's cut inside a character is reported as not UTF-8. Any results that the file already has stay as they are.
 - Benchmark names have to match exactly, including case. A benchmark may be observed many times, but published only once.

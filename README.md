@@ -31,6 +31,8 @@ Heights and the tolerance are in metres. Angles are in decimal degrees, with nor
 
 **The grid** is in the US National Geodetic Survey's ASCII format. Its first line has the latitude and longitude of the south-west node, the spacing of the rows and of the columns, the number of rows and of columns, and a 1. The separations follow, with rows from south to north, each from west to east.
 
+The grid has to be an ordinary file, since it's read again after a crash. If it's a pipe or a device, is named in /dev, /proc or /sys, as /dev/stdin is, or is behind a link that leads out of the campaign folder, the command says so and exits with 1.
+
 A grid can't have missing nodes. If one is -88.8888 when rounded to four places, a common mark for no data, or is beyond 200 m either way, the command gives the first such line, exits with 1 and converts nothing. Any other mark within 200 m is taken for a separation.
 
 If the Rust module that holds the grid crashes, the grid is reloaded from its file, and the command waits for as long as that takes. If the reload keeps failing, as it does once the grid has been edited, the command exits with 1. The module has no time limit, so if it hangs and doesn't crash, the command waits with no message, and converts nothing.
@@ -82,7 +84,7 @@ If the report can't be saved, the command says why and exits with 1. FILE's fold
 - **Separations.** Each row's separation is interpolated from four nodes that the Rust module gave for that row's point. It's between the smallest and largest of their values, and is their bilinear interpolation to the nearest tenth of a millimetre.
 - **Edges.** Each observation gets one row, in order, which has a height if the point is within the edges that the module reported, and none otherwise. Nothing is extrapolated.
 - **Heights and flags.** In each row, the leveled height is exactly the ellipsoidal height minus the separation, and the difference is exactly that minus the benchmark's published height. It's flagged when it exceeds the tolerance, and only then.
-- **Options.** Every file is converted with the tolerance, the published heights and the grid that the command line gives. A run loads the heights and the grid once, apart from reloading the grid after a crash. It converts nothing unless it has at least one published height.
+- **Options.** Every file is converted with the tolerance, the published heights and the grid that the command line gives. A run loads the heights and the grid once, apart from reloading the grid after a crash, from the same path and with the first load's checksum. It converts nothing unless it has at least one published height.
 - **What's saved.** The command saves nothing but results and the report that `--output` asks for. A results file has a row for each observation that was read from the file of the same name.
 - **Cut files.** Nothing is converted from an observation file that doesn't end with a line break, and nothing is compared against a published file that doesn't.
 - **No second writing.** Results are only saved under a name that's free, so they never replace earlier results. The command removes none of your files, and replaces only the one that `--output` names.
@@ -102,8 +104,9 @@ The proofs stop short in four places, where there are only tests:
 **Checked at run time.** The Rust module isn't proved, so the rules on separations and edges rest on a check of each of its answers. The four nodes have to surround the point and lie within the edges that it reported, and none may be -88.8888. It may only refuse a point outside those edges. The module itself refuses to reload after a crash if the grid file's checksum has changed. A symbolic link that leads out of the campaign folder is never followed, even to the grid or the published heights.
 
 **Also only tested.**
-- That the Rust module reads the edges and the nodes' values correctly, and that the four nodes it gives are neighbors. It's compared with a model on made-up grids south of the equator, across it, Greenwich and the 180th meridian, and around the globe, and with exact fractions on a grid of 8.6 million nodes. No real NGS file has been tried.
+- That the Rust module is passed the whole of the grid's file, and reads the edges and the nodes' values correctly, and that the four nodes it gives are neighbors. It's compared with a model on made-up grids south of the equator, across it, Greenwich and the 180th meridian, and around the globe, and with exact fractions on a grid of 8.6 million nodes. No real NGS file has been tried.
 - That a grid with a node of -88.8888 is refused at the start, however that number is spelled.
+- That a grid in a place that can't be used is refused with a reason.
 - That a run keeps to its grid when the file is edited, even if the module then crashes.
 - How the numbers in a file are rounded, which way half a unit of separation goes, and the counts in the message for each converted file.
 - That a stray pair of quotes never hides a row, or gives its numbers to another benchmark. Every pair of places in a small file is tried.

@@ -3,7 +3,6 @@
 // Runs until it's stopped, or makes one report. It needs no cleanup, so it leaves signals alone.
 import cli
 import file_details
-import glue
 import io
 import ./campaign { Campaign, GridLost, names_of }
 import ./geoid { Geoid }
@@ -155,8 +154,11 @@ fn run_in(take opened: io.Folder, options: Options) -> u8 {
     return io.report(1, "heights: {options.published}: {mistake}")
   }
 
-  geoid = Geoid.load(options.grid.path()) catch glue.LibraryError(e) {
-    return io.report(1, "heights: {options.grid}: {e}")
+  geoid = Geoid.load(options.grid.path()) catch e {
+    match e {
+      io.Error(failed) => fail failed  // It names the grid already.
+      else => return io.report(1, "heights: {options.grid}: {e}")
+    }
   }
 
   reference = Reference { geoid, published, tolerance: options.tolerance }

@@ -863,6 +863,16 @@ test "a command that can't start says why" {
   })
 }
 
+test "a grid that may not be read isn't taken for one behind a link" {
+  with_campaign(() => {
+    file_details.chmod("testdata/geoid.asc", 0o200)
+    expect run_command(each(arguments, report_arguments)) == CommandResult {
+      exit_code: 1,
+      stderr: "heights: \"testdata/geoid.asc\": access is denied\n",
+    }
+  })
+}
+
 test "published heights that are cut short are refused" {
   published = each(
     "benchmark,height\nA,116.01\nB,215",
