@@ -898,6 +898,14 @@ test "a grid with a missing node is refused, with the first line that has one" {
   })
 }
 
+test "a node is taken for the mark for no data by all its digits" {
+  with_campaign(() => {
+    grid = testdata.read("geoid.asc").replace("-15.5000", "-88.888849999999999999")
+    write_file("testdata/geoid.asc", grid)
+    expect_nothing_converted(each(arguments, report_arguments), "line 3: a node has no data")
+  })
+}
+
 fn expect_published_refused(published: Str, message: Str) {
   with_campaign(() => {
     write_file("camp/published.csv", published)
@@ -1050,6 +1058,38 @@ test "a report rounds the halves of a height and of the bias up" {
       B,2,2,0.0001,116.0001,116.0003,-0.0002,ok,-0.0001,-0.0001,
       C,2,2,0.0020,116.0010,115.9811,0.0199,ok,-0.0001,0.0200,
       D,2,2,0.0020,116.0010,116.0212,-0.0202,exceeds_tolerance,-0.0001,-0.0201,suspect
+      """)
+    expect messages == ""
+  })
+}
+
+test "a node that's halfway between two tenths of a millimetre goes away from zero" {
+  with_campaign(() => {
+    write_file(
+      "testdata/geoid.asc",
+      """
+        40 254 1 1 2 4 1
+        19.63865 -17.12345 1.963865E+01 19.638649999999999999
+        -19.63865 -16.00005 -88.88885 -88.888749999999999999
+
+        """,
+    )
+    publish("A,80.3413\nB,117.1435\n")
+    at_nodes = "A,40,-106,100\nB,40,-105,100\nC,40,-104,100\nD,40,-103,100\n"
+      + "E,41,-106,100\nF,41,-105,100\nG,41,-104,100\nH,41,-103,100\n"
+    observe("day1.csv", "{at_nodes}I,40.5,-105,100\nJ,41,-103.5,100\nK,40,-103.5,100\n")
+    messages = expect_report("""
+      A,1,1,,80.3613,80.3413,0.0200,ok,,,occupy
+      B,1,1,,117.1235,117.1435,-0.0200,ok,,,occupy
+      C,1,1,,80.3613,,,unpublished,,,occupy
+      D,1,1,,80.3614,,,unpublished,,,occupy
+      E,1,1,,119.6387,,,unpublished,,,occupy
+      F,1,1,,116.0001,,,unpublished,,,occupy
+      G,1,1,,188.8889,,,unpublished,,,occupy
+      H,1,1,,188.8887,,,unpublished,,,occupy
+      I,1,1,,116.5618,,,unpublished,,,occupy
+      J,1,1,,188.8888,,,unpublished,,,occupy
+      K,1,1,,80.3613,,,unpublished,,,occupy
       """)
     expect messages == ""
   })
