@@ -1,4 +1,6 @@
 // These tests call the real Rust module.
+import random
+import ./cells { Node }
 import ./testdata
 import ./units { Degrees, Latitude, Longitude }
 
@@ -52,6 +54,70 @@ test "a spacing of one minute ends on the node that it should" {
   grid = load(testdata.read("minutes.asc"))
   expect grid.edges() == Bounds { south: 24, north: 24.016666667, west: -0.1, east: 0 }
   expect grid.cell_at(24, 0)?.north_east == 14.0001
+}
+
+// The digits after the last place that's kept.
+const tails: List<Text> = [
+  "",
+  "4",
+  "5",
+  "6",
+  "500",
+  "4{"9".repeat(40)}",
+  "5{"0".repeat(40)}1",
+  "{"0".repeat(40)}9",
+]
+
+// Spells a number that has these units and then a tail, with any sign, point and exponent.
+fn spell(edit rng: random.Rng, units: Int, places: Int) -> Text {
+  tail = tails[rng.below(tails.size)]
+  digits = "{"0".repeat(rng.below(3))}{units.abs().zero_pad(places)}{tail}"
+  usual_point = digits.size - tail.size - places
+  point = if rng.below(2) == 0 { usual_point } else { rng.below(digits.size + 1) }
+  exponent = if point == usual_point {
+    ""
+  } else {
+    "{["e", "E"][rng.below(2)]}{usual_point - point}"
+  }
+
+  sign = if units < 0 { "-" } else { ["", "+"][rng.below(2)] }
+  "{sign}{digits[..point]}.{digits[point..]}{exponent}"
+}
+
+fn expect_node_as_in_csv(number: Str) {
+  file = "0 0 1 1 2 2 1\n{number} 0 0 0\n"
+  if units.read_height(number) is some(height) and Node.of(height) is some(node) {
+    expect load(file).cell_at(0, 0)?.south_west == node
+  } else {
+    expect load(file) fails e and e.message.starts_with("line 2: ")
+  }
+}
+
+test "a node is read as the same number would be in a CSV file, and then checked" (seed: u64) {
+  var rng = random.new(seed)
+  anywhere = rng.below(4_200_001) - 2_100_000
+  for middle in [anywhere, 0, -888_888, 2_000_000, -2_000_000] {
+    for nearby in middle - 1..=middle + 1 { expect_node_as_in_csv(spell(edit rng, nearby, 4)) }
+  }
+}
+
+test "an odd word is a node just if it's a number in a CSV file" {
+  words = "5 -0 1e2 1E+0002 1e-999 0e999 1e999 1e40 . - + e1 .e1 1e 1e+ 1e1.0 1e1e1 1.2.3 +-1 -+1 "
+    + "1,5 1_0 0x1 inf nan 1.00001x 1.0000000x ٣ 4294967296 18446744073709551616"
+  for word in words.words() { expect_node_as_in_csv(word) }
+}
+
+test "a grid's edges are where the same numbers would be in a CSV file" (seed: u64) {
+  var rng = random.new(seed)
+  for _ in 0..10 {
+    south = spell(edit rng, rng.below(170_000_000_000) - 85_000_000_000, 9)
+    west = spell(edit rng, rng.below(700_000_000_000) - 350_000_000_000, 9)
+    edges = load("{south} {west} 1 1 2 2 1\n0 0 0 0\n").edges()
+    expect units.read_latitude(south) == edges.south and units.read_longitude(west) == edges.west
+
+    spacing = spell(edit rng, 1 + rng.below(85_000_000_000), 9)
+    expect units.read_latitude(spacing) == load("0 0 {spacing} 1 2 2 1\n0 0 0 0\n").edges().north
+  }
 }
 
 table Damaged | file: Str             | message: Str {
