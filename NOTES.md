@@ -24,10 +24,10 @@
 ## Other rules
 - A point exactly on the grid's edge is converted. A billionth of a degree further out, it's refused.
 - A difference that equals the tolerance isn't flagged.
-- A separation that falls halfway between two tenths of a millimetre is rounded up. A number in a file may have an exponent, and is rounded as it's read, to 4 places for a length and 9 for an angle. The tolerance can have at most 4.
+- An interpolated separation that falls halfway between two tenths of a millimetre is rounded up. A number in a CSV file or a grid may have an exponent, and is rounded as it's read, by all its digits, with halves going away from zero. A length keeps 4 places and an angle 9. The grid's header keeps 30, until each row's and column's angle is worked out. The tolerance can have at most 4.
 - Heights are from -100,000 to 100,000 m, and longitudes from -360 to 360. A point and the grid needn't name a meridian the same way.
 - A grid is refused if it has a separation beyond 200 m either way, such as -999 for no data, or doesn't end with a line break. Only its first mistake is reported.
-- A node is taken for -88.8888 once it's rounded, which goes by its first 16 digits or so. The header's numbers aren't nodes, and a point between nodes may have that separation.
+- A node is compared with -88.8888 and with 200 m once it's rounded. The header's numbers aren't nodes, and a point between nodes may have that separation.
 - A grid's longitudes don't wrap. One across Greenwich has to start at a negative longitude, since one that runs past 360 is refused. A global one has to repeat its first column at the end, or points in that last gap are refused.
 - A grid is in /dev, /proc or /sys if its path begins that way, which includes /dev/shm. One that changes as it's loaded is refused. For one behind a link that leads out of the campaign folder, a line from the runtime about its limits comes before the command's own message.
 - CSV is UTF-8, with commas. Columns are found by name, in any order or case, and other columns, blank rows and spaces around a value, including no-break ones, are ignored. It's a mistake to repeat a column that's used, or to have more or fewer cells in a row than in the header. So is a space outside a value's quotes, a quote in an unquoted value (`5" bolt`), or a line that ends in a lone CR. Inside quotes, a lone CR counts as a line break.

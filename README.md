@@ -29,7 +29,7 @@ Heights and the tolerance are in metres. Angles are in decimal degrees, with nor
 
 **A quoted value may hold commas or line breaks, but not both,** since that's how two ditto marks (`"`) would swallow a row. That goes for observation and published files, in every column and in the header. A file that breaks this rule is refused, with the line where the row begins. To keep a ditto mark, write it as `""""`.
 
-**The grid** is in the US National Geodetic Survey's ASCII format. Its first line has the latitude and longitude of the south-west node, the spacing of the rows and of the columns, the number of rows and of columns, and a 1. The separations follow, with rows from south to north, each from west to east.
+**The grid** is in the US National Geodetic Survey's ASCII format. Its first line has the latitude and longitude of the south-west node, the spacing of the rows and of the columns, the number of rows and of columns, and a 1. The separations follow, with rows from south to north, each from west to east. Each is rounded to four places, as a height in a CSV file is, with halves going away from zero.
 
 The grid has to be an ordinary file, since it's read again after a crash. If it's a pipe or a device, is named in /dev, /proc or /sys, as /dev/stdin is, or is behind a link that leads out of the campaign folder, the command says so and exits with 1.
 
@@ -108,7 +108,7 @@ The proofs stop short in four places, where there are only tests:
 - That a grid with a node of -88.8888 is refused at the start, however that number is spelled.
 - That a grid in a place that can't be used is refused with a reason.
 - That a run keeps to its grid when the file is edited, even if the module then crashes.
-- How the numbers in a file are rounded, which way half a unit of separation goes, and the counts in the message for each converted file.
+- How the numbers in a file are rounded, that a grid's are rounded just as a CSV file's are, which way half a unit of separation goes, and the counts in the message for each converted file.
 - That a stray pair of quotes never hides a row, or gives its numbers to another benchmark. Every pair of places in a small file is tried.
 - That a file that's cut just after a line break inside quotes is refused too.
 - Which files are observations, and that results go in results/ in the folder that the run locked, even if another has taken its place.

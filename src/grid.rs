@@ -11,12 +11,15 @@ use std::hash::{DefaultHasher, Hasher};
 use std::sync::RwLock;
 use stet::*;
 
-// These are the scales and ranges of the types in units.stet.
-const UNITS_PER_DEGREE: f64 = 1e9;
-const UNITS_PER_METRE: f64 = 1e4;
-const MAX_LATITUDE: f64 = 90.0;
-const MAX_LONGITUDE: f64 = 360.0;
-const MAX_SEPARATION: f64 = 200.0;
+// These are the places and ranges of the types in units.stet.
+const DEGREE_PLACES: u32 = 9;
+const METRE_PLACES: u32 = 4;
+const MAX_LATITUDE: i64 = 90;
+const MAX_LONGITUDE: i64 = 360;
+const MAX_SEPARATION: i64 = 200;
+
+/// A spacing is multiplied before it's rounded, so the header's angles keep this many places.
+const HEADER_PLACES: u32 = 30;
 
 /// A common mark for a node with no data, -88.8888 m. `Node` in cells.stet leaves it out.
 const NO_DATA: i32 = -888_888;
@@ -155,11 +158,12 @@ impl Nodes {
     }
 }
 
+/// Its angles have `HEADER_PLACES` places.
 struct Header {
-    south: f64,
-    west: f64,
-    row_spacing: f64,
-    column_spacing: f64,
+    south: i128,
+    west: i128,
+    row_spacing: i128,
+    column_spacing: i128,
     rows: usize,
     columns: usize,
 }
@@ -172,10 +176,10 @@ impl Header {
         };
 
         Some(Header {
-            south: south.parse().ok()?,
-            west: west.parse().ok()?,
-            row_spacing: row_spacing.parse().ok()?,
-            column_spacing: column_spacing.parse().ok()?,
+            south: parse_decimal(south, HEADER_PLACES)?,
+            west: parse_decimal(west, HEADER_PLACES)?,
+            row_spacing: parse_decimal(row_spacing, HEADER_PLACES)?,
+            column_spacing: parse_decimal(column_spacing, HEADER_PLACES)?,
             rows: rows.parse().ok()?,
             columns: columns.parse().ok()?,
         })
@@ -183,16 +187,18 @@ impl Header {
 }
 
 /// The latitudes of the rows, or the longitudes of the columns. There are at least two, and they
-/// rise. Each is rounded once, here, so that no float decides which side of a node a point is on.
+/// rise. Each is rounded once, here.
 struct Axis {
     nodes: Vec<Degrees>,
 }
 
 impl Axis {
-    fn new(first: f64, spacing: f64, count: usize, limit: f64) -> Option<Axis> {
+    fn new(first: i128, spacing: i128, count: usize, limit: i64) -> Option<Axis> {
         let nodes = (0..count)
-            .map(|index| to_units(first + spacing * index as f64, UNITS_PER_DEGREE, limit))
-            .map(|units| units.map(Degrees::from_units))
+            .map(|index| {
+                let angle = first.checked_add(spacing.checked_mul(index as i128)?)?;
+                round(angle, HEADER_PLACES, DEGREE_PLACES, limit).map(Degrees::from_units)
+            })
             .collect::<Option<Vec<_>>>()?;
         nodes.is_sorted_by(|a, b| a < b).then_some(Axis { nodes })
     }
@@ -211,11 +217,51 @@ impl Axis {
 }
 
 fn parse_separation(word: &str) -> Option<i32> {
-    to_units(word.parse().ok()?, UNITS_PER_METRE, MAX_SEPARATION)?.try_into().ok()
+    // Only the first digit that's dropped decides which way it's rounded.
+    let value = parse_decimal(word, METRE_PLACES + 1)?;
+    round(value, METRE_PLACES + 1, METRE_PLACES, MAX_SEPARATION)?.try_into().ok()
 }
 
-/// Rounds to a whole number of units. Returns None for a NaN, or beyond the limit on either side.
-fn to_units(value: f64, scale: f64, limit: f64) -> Option<i64> {
-    let units = (value * scale).round();
-    (units.abs() <= limit * scale).then_some(units as i64)
+/// Reads a number such as -1.5e3 in units of its last place, and drops any later digits. It doesn't
+/// go through a float, which can't tell a half from the numbers just beside it.
+#[inline(always)] // With `round`, this takes much of a large grid's time.
+fn parse_decimal(word: &str, places: u32) -> Option<i128> {
+    let (sign, unsigned) = match word.as_bytes() {
+        [b'-', rest @ ..] => (-1, rest),
+        [b'+', rest @ ..] | rest => (1, rest),
+    };
+    let (whole, rest) = split_digits(unsigned);
+    let (fraction, rest) = split_digits(rest.strip_prefix(b".").unwrap_or(rest));
+    let exponent: i32 = match rest {
+        _ if whole.is_empty() && fraction.is_empty() => return None,
+        [] => 0,
+        [b'e' | b'E', exponent @ ..] => std::str::from_utf8(exponent).ok()?.parse().ok()?,
+        _ => return None,
+    };
+
+    let mut digits = whole.iter().chain(fraction);
+    let mut value = 0;
+    for _ in 0..whole.len() as i64 + i64::from(exponent) + i64::from(places) {
+        value = match digits.next() {
+            _ if value >= i128::MAX / 10 => return None,
+            Some(digit) => value * 10 + i128::from(digit - b'0'),
+            None if value == 0 => break,
+            None => value * 10,
+        };
+    }
+
+    Some(sign * value)
+}
+
+fn split_digits(bytes: &[u8]) -> (&[u8], &[u8]) {
+    bytes.split_at(bytes.iter().take_while(|byte| byte.is_ascii_digit()).count())
+}
+
+/// Rounds a number to fewer places, with a half going away from zero, as units.stet does. Returns
+/// None if it's then beyond the limit on either side.
+#[inline(always)]
+fn round(value: i128, places: u32, new_places: u32, limit: i64) -> Option<i64> {
+    let unit = 10u128.pow(places - new_places);
+    let units = i64::try_from((value.unsigned_abs() + unit / 2) / unit).ok()?;
+    (units <= limit * 10i64.pow(new_places)).then_some(if value < 0 { -units } else { units })
 }
