@@ -1,7 +1,7 @@
 # Notes
 
 ## Open questions
-- Should `--output` be able to save in the campaign folder? Its ticket says that FILE is created or replaced, with no exceptions, but doesn't lift rule 11. A report there could replace observations or results, or be taken for observations, and one over the grid or the published heights would stop another copy from starting. So for now the rule wins, and such a FILE is refused with exit code 1, even in a subfolder or under a name that doesn't end in .csv.
+None.
 
 ## Rules that must always hold
 1. A separation is never below the smallest of its four corner values, or above the largest.
@@ -46,6 +46,7 @@
 - A report also leaves out a file that has no observations, changes as it's read, or is gone by the time it's read, and a link that leads nowhere or out of the folder. It tries each file once. It uses a file that the system can't say is open, such as another user's.
 - In a report, an occupation exactly the tolerance from the mean is kept, and a residual that equals the tolerance isn't suspect. The bias comes from the differences as they're printed.
 - Each repeat of a row that's set aside or outside the grid gets its own message. The rows of a file that's left out get none, and don't count as observed.
+- FILE is refused with exit code 1 anywhere in the campaign folder, even in a subfolder or under a name that doesn't end in .csv.
 - A report is saved as a hidden file beside FILE, which is then renamed. So both FILE and its folder have to be writable, and a pipe or a device is refused, except for /dev/null. A kill may leave the hidden file until the next save.
 - FILE keeps its permissions. If it's a symbolic link, the link stays, and the file that it leads to is replaced or created. Of two runs that save to one FILE, the last to finish wins.
 - FILE is only looked at once the report is ready. If the disk fails just after the rename, the exit code is 1 although FILE holds the new report.
