@@ -2,7 +2,7 @@
 // runtime judges a grant before main starts, and ends the command if it doesn't like the place.
 import file_details
 import io
-import ./grid { Grid }
+import ./grid { Grid, Grids }
 
 const piece_size = 128 << 10
 
@@ -22,6 +22,9 @@ pub Misplaced is Shown {
 
 // Loads the file into the grid, and returns its checksum. See `Grid.load`.
 pub fn load(grid: Grid, path: Path, checksum: u64?) -> u64 {
+  // The Rust module is asked once, with this checksum.
+  claim before Grids.load(_, expected) { expected == checksum and Grids.load never called }
+
   // No other file is opened.
   claim before file_details.open_regular_file(opened) { opened == path }
   claim never uses files except [
