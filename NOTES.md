@@ -30,6 +30,7 @@ None.
 - A node is compared with -88.8888 and with 200 m once it's rounded. The header's numbers aren't nodes, and a point between nodes may have that separation.
 - A grid's longitudes don't wrap. One across Greenwich has to start at a negative longitude, since one that runs past 360 is refused. A global one has to repeat its first column at the end, or points in that last gap are refused.
 - A grid is in /dev, /proc or /sys if its path begins that way, which includes /dev/shm. One that changes as it's loaded is refused. For one behind a link that leads out of the campaign folder, a line from the runtime about its limits comes before the command's own message.
+- A crash of the grid module during a conversion or a reload starts that file over, and counts as one of its five attempts. So does a reload that fails. They're a second apart, and have no time limit.
 - CSV is UTF-8, with commas. Columns are found by name, in any order or case, and other columns, blank rows and spaces around a value, including no-break ones, are ignored. It's a mistake to repeat a column that's used, or to have more or fewer cells in a row than in the header. So is a space outside a value's quotes, a quote in an unquoted value (`5" bolt`), or a line that ends in a lone CR. Inside quotes, a lone CR counts as a line break.
 - A CSV file's missing line break is reported ahead of any other mistake, unless the file is empty or isn't UTF-8. One that's cut inside a character is reported as not UTF-8. Any results that the file already has stay as they are.
 - Benchmark names have to match exactly, including case. A benchmark may be observed many times, but published only once.
