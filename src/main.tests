@@ -1250,7 +1250,9 @@ test "a quoted value may hold commas, or line breaks, or a ditto mark" {
   with_campaign(() => {
     write_file(
       "camp/published.csv",
-      "benchmark,height,notes\nA,116.01,\"brass disk\nin rock\"\n\"B, north\",215.7,\"reset, 1987\"\n",
+      "benchmark,height,notes\n"
+        + "A,116.01,\"brass disk\nin rock\"\n"
+        + "\"B, north\",215.7,\"reset, 1987\"\n",
     )
     write_file(
       "camp/day1.csv",

@@ -1,5 +1,5 @@
 #!/usr/bin/env python3
-"""Kills $PROGRAM's grid module, and makes each part of the reload slow in turn, both in a run that's
+"""Kills $PROGRAM's grid module, and makes each part of the reload slow in turn, both while it's
 watching and in a report. A lease on a file holds up whoever opens it, and shows when that is."""
 import fcntl
 import os
