@@ -68,6 +68,12 @@ class Run:
     def module(self):
         return only_child(self.restarter())
 
+    def pause(self, pid):
+        """On a busy machine, a thread may go on working for a while after the signal is sent."""
+        os.kill(pid, signal.SIGSTOP)
+        threads = Path(f"/proc/{pid}/task")
+        self.wait_for(lambda: all("(stopped)" in t.read_text() for t in threads.glob("*/status")))
+
     def crash(self):
         os.kill(self.module(), signal.SIGKILL)
         self.first_file.close()
@@ -75,7 +81,7 @@ class Run:
 
 def slow_start(run):
     restarter = run.restarter()
-    os.kill(restarter, signal.SIGSTOP)
+    run.pause(restarter)
     run.crash()
     time.sleep(DELAY)
     os.kill(restarter, signal.SIGCONT)
@@ -93,7 +99,7 @@ def slow_module(run, ending=signal.SIGCONT):
         run.crash()
         run.wait_for_open(grid)
         module = run.module()
-        os.kill(module, signal.SIGSTOP)
+        run.pause(module)
     time.sleep(DELAY)
     os.kill(module, ending)
 
