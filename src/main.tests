@@ -11,7 +11,32 @@ import ./testdata
 
 with scenarios
 
-const arguments = "--grid testdata/geoid.asc --published camp/published.csv --tolerance 0.02 camp"
+// A test names just what it changes from these.
+data CommandLine {
+  grid: Text = "testdata/geoid.asc",
+  published: Text = "camp/published.csv",
+  tolerance: Text = "0.02",
+  report: Bool = false,
+  campaign: Text = "camp",
+  output: Text? = none,
+}
+
+const watching = CommandLine {}
+const reporting = CommandLine { report: true }
+
+fn saving_as(file: Str) -> CommandLine { CommandLine { report: true, output: file } }
+
+fn CommandLine.arguments(self) -> Text {
+  var arguments = "--grid {@grid} --published {@published} --tolerance {@tolerance}"
+  if @report { arguments.add(" --report") }
+  arguments.add(" {@campaign}")
+  if @output is some(file) { arguments.add(" --output {file}") }
+  arguments
+}
+
+fn CommandLine.start(self) -> HostProcess { start_command(@arguments()) }
+fn CommandLine.run(self) -> CommandResult { run_command(@arguments()) }
+
 const header = "benchmark,latitude,longitude,ellipsoidal_height\n"
 
 // The first part looks like a whole file, so it would get results if it were read too soon.
@@ -43,14 +68,14 @@ fn said(command: HostProcess) -> Text { command.stderr().trim_prefix("watching c
 test "a file is converted once, however often it lands or the command starts" {
   with_campaign(() => {
     write_file("camp/day1.csv", observations)
-    first = start_command(arguments)
+    first = watching.start()
     wait(5s)
     write_file("camp/day1.csv", observations)
     wait(5s)
     first.signal(:term)
     _ = first.wait_for_exit(1s)
 
-    second = start_command(arguments)
+    second = watching.start()
     wait(5s)
     expect said(first) == converted and said(second) == "" and second.exit_code() is none
     expect read_file("camp/results/day1.csv") == expected
@@ -71,7 +96,7 @@ test "the tolerance is the one on the command line" {
   with_campaign(() => {
     case = each(Run.all)
     write_file("camp/day1.csv", observations)
-    _ = start_command(arguments.replace("0.02", case.tolerance))
+    _ = CommandLine { tolerance: case.tolerance }.start()
     wait(5s)
     rows = (read_file("camp/results/day1.csv") else panic("there are no results")).lines()
     expect rows[1..].filter_map(row => row.split(',').last()).join(" ") == case.statuses
@@ -80,7 +105,7 @@ test "the tolerance is the one on the command line" {
 
 test "the published heights are read once, at the start" {
   with_campaign(() => {
-    command = start_command(arguments)
+    command = watching.start()
     wait(5s)
     write_file("camp/published.csv", "benchmark,height\nA,1\nB,2\n")
     write_file("camp/day1.csv", observations)
@@ -93,7 +118,7 @@ test "the published heights are read once, at the start" {
 fn start_from_office() -> HostProcess {
   io.make_folders("office")
   io.rename("camp/published.csv", "office/published.csv")
-  start_command(arguments.replace("camp/published", "office/published"))
+  CommandLine { published: "office/published.csv" }.start()
 }
 
 test "files are still converted when the published heights are out of reach" {
@@ -133,7 +158,7 @@ test "once it has started, the command needs nothing from the published heights'
 
 test "a file that arrives in pieces is converted when it's complete" {
   with_campaign(() => {
-    command = start_command(arguments)
+    command = watching.start()
     pause = each(1s, 1.99s)
     wait(1m)
     for size in 1..=observations.size {
@@ -170,7 +195,7 @@ fn Upload.begin(self) -> io.File {
 
 fn expect_whole_after_stall(upload: Upload) {
   with_campaign(() => {
-    _ = start_command(arguments)
+    _ = watching.start()
     wait(1s)
     file = upload.begin()
     file.add(first_part)
@@ -190,7 +215,7 @@ test "an upload that stalls behind a link isn't cut short" {
 
 test "the crew is told of another user's upload that stalls, and can end the wait" {
   with_campaign(() => {
-    command = start_command(arguments)
+    command = watching.start()
     wait(1s)
     file = Upload.other_users.begin()
     file.add(observations)
@@ -223,7 +248,7 @@ test "an upload gets its results when it's closed, and never before" (
   steps: UploadSteps,
 ) {
   with_campaign(() => {
-    command = start_command(arguments)
+    command = watching.start()
     wait(1s)
     var file = upload.begin(), sent = 0
     for (step, pause) in steps {
@@ -271,7 +296,7 @@ fn expect_results_in(time: Duration) {
 test "a file is converted two seconds after its last change" {
   with_campaign(() => {
     write_file("camp/day1.csv", observations)
-    _ = start_command(arguments)
+    _ = watching.start()
     if each(false, true) {
       wait(1.5s)
       write_file("camp/day1.csv", observations)
@@ -283,7 +308,7 @@ test "a file is converted two seconds after its last change" {
 
 test "a file that keeps changing doesn't hold up another" {
   with_campaign(() => {
-    _ = start_command(arguments)
+    _ = watching.start()
     write_file("camp/day1.csv", observations)
     for _ in 0..3 {
       write_file("camp/day2.csv", observations)
@@ -303,7 +328,7 @@ fn write_unseen(path: Str, contents: Str) {
 test "a file that grows without the watch being told is left until it has settled" {
   with_campaign(() => {
     write_file("camp/day1.csv", first_part)
-    _ = start_command(arguments)
+    _ = watching.start()
     wait(1s)
     write_unseen("camp/day1.csv", observations)
     expect_results_in(3s)
@@ -314,7 +339,7 @@ test "a file that grows without the watch being told is left until it has settle
 test "a file that changes as it's read is left until it has settled again" {
   with_campaign(() => {
     write_file("camp/day1.csv", "{header}{last_row}")
-    command = start_command(arguments)
+    command = watching.start()
     wait(1s)
     set_disk_fault(:stalled("camp/day1.csv"))
     wait(2s)
@@ -331,7 +356,7 @@ test "a file behind a link is converted when it has been mended" {
   with_campaign(() => {
     write_file("camp/uploads/day1.csv", observations.replace("40.25", "40,25"))
     file_details.make_symlink("uploads/day1.csv", "camp/day1.csv")
-    command = start_command(arguments)
+    command = watching.start()
     wait(5s)
     expect said(command).starts_with(`"day1.csv": not converted: `)
 
@@ -343,7 +368,7 @@ test "a file behind a link is converted when it has been mended" {
 
 test "a file from another machine has to stay the same for a minute" {
   with_campaign(() => {
-    command = start_command(arguments)
+    command = watching.start()
     wait(1s)
     for size in 1..=observations.size {
       write_unseen("camp/day1.csv", observations.first_bytes(size))
@@ -362,7 +387,7 @@ fn lose_events() {
 
 test "a file that lands while the watch is losing events is converted" {
   with_campaign(() => {
-    command = start_command(arguments)
+    command = watching.start()
     wait(5s)
     write_unseen("camp/day1.csv", observations)
     wait(5s)
@@ -376,7 +401,7 @@ test "a file that lands while the watch is losing events is converted" {
 
 test "a file with a mistake is converted when it has been mended" {
   with_campaign(() => {
-    command = start_command(arguments)
+    command = watching.start()
     write_file("camp/day1.csv", observations.replace("40.25", "40,25"))
     wait(5s)
     expect said(command).starts_with(`"day1.csv": not converted: `)
@@ -392,7 +417,7 @@ const cut_short = "it doesn't end with a line break, so it may have been cut sho
 
 test "a file that's cut short gets no results until the rest arrives" {
   with_campaign(() => {
-    command = start_command(arguments)
+    command = watching.start()
     write_file("camp/day1.csv", "{header}A,40,-106,100.0")
     wait(5m)
     expect read_file("camp/results/day1.csv") is none
@@ -408,7 +433,7 @@ test "a file that's cut short gets no results until the rest arrives" {
 
 test "a file without a line break is converted when one is added, and keeps those results" {
   with_campaign(() => {
-    command = start_command(arguments)
+    command = watching.start()
     unended = observations.trim_suffix("\n")
     write_file("camp/day1.csv", unended)
     wait(5s)
@@ -424,7 +449,7 @@ test "a file without a line break is converted when one is added, and keeps thos
 
 test "a file that changes later keeps its results, and the crew is told" {
   with_campaign(() => {
-    command = start_command(arguments)
+    command = watching.start()
     write_file("camp/day1.csv", observations)
     wait(5s)
     changed = each("{observations}C,40,-106,300\n", observations.replace("200", "201"))
@@ -438,13 +463,13 @@ test "a file that changes later keeps its results, and the crew is told" {
 test "a run with another grid or tolerance keeps the earlier results, and the crew is told" {
   with_campaign(() => {
     write_file("camp/day1.csv", observations)
-    first = start_command(arguments)
+    first = watching.start()
     wait(5s)
     first.signal(:term)
     _ = first.wait_for_exit(1s)
 
-    (from, to) = each(("geoid.asc", "minutes.asc"), ("0.02", "0.1"))
-    second = start_command(arguments.replace(from, to))
+    changed = each(CommandLine { grid: "testdata/minutes.asc" }, CommandLine { tolerance: "0.1" })
+    second = changed.start()
     wait(5s)
     expect said(second).contains(`"day1.csv": its earlier results no longer match`)
     expect read_file("camp/results/day1.csv") == expected
@@ -454,7 +479,7 @@ test "a run with another grid or tolerance keeps the earlier results, and the cr
 test "removed results are written again at the next start, or when their file next changes" {
   with_campaign(() => {
     write_file("camp/day1.csv", observations)
-    first = start_command(arguments)
+    first = watching.start()
     wait(5s)
     remove_file("camp/results/day1.csv")
     if each(false, true) { remove_file("camp/results") }
@@ -464,7 +489,7 @@ test "removed results are written again at the next start, or when their file ne
     if each(false, true) {
       first.signal(:term)
       _ = first.wait_for_exit(1s)
-      _ = start_command(arguments)
+      _ = watching.start()
     } else {
       write_file("camp/day1.csv", observations)
     }
@@ -478,7 +503,7 @@ test "a file that can't be read is tried again every minute, and holds up no oth
     write_file("camp/day1.csv", observations)
     write_file("camp/day2.csv", observations)
     main_host().edit_disk(disk => { disk.denied = ["camp/day1.csv"] })
-    command = start_command(arguments)
+    command = watching.start()
     wait(2m + 30s)
     expect said(command).count(`"day1.csv": will try again in 60s`) == 3
     expect read_file("camp/results/day2.csv") == expected
@@ -490,7 +515,7 @@ test "a file that can't be read is tried again every minute, and holds up no oth
 
 test "only CSV files at the top of the folder are observations" {
   with_campaign(() => {
-    command = start_command(arguments)
+    command = watching.start()
     for name in ["notes.txt", ".day1.csv", "~$day1.csv", "old.csv/day1.csv", "DAY2.CSV"] {
       write_file("camp/{name}", observations)
     }
@@ -502,7 +527,7 @@ test "only CSV files at the top of the folder are observations" {
 
 test "a file under a transfer's name waits, and only the published file itself is left out" {
   with_campaign(() => {
-    command = start_command(arguments)
+    command = watching.start()
     for name in ["day1.csv.part", "day1.csv~", "day1csv", "published-marks.csv"] {
       write_file("camp/{name}", observations)
     }
@@ -515,7 +540,7 @@ test "a file under a transfer's name waits, and only the published file itself i
 test "results that didn't fit on the disk are written when there's room" {
   with_campaign(() => {
     write_file("camp/day1.csv", observations)
-    command = start_command(arguments)
+    command = watching.start()
     wait(1s)
     set_disk_fault(:full)
     wait(5s)
@@ -530,7 +555,7 @@ test "results that didn't fit on the disk are written when there's room" {
 
 test "a folder that can't be reached for a while hasn't gone away" {
   with_campaign(() => {
-    command = start_command(arguments)
+    command = watching.start()
     wait(1s)
     main_host().edit_disk(disk => { disk.denied = ["camp"] })
     wait(1m + 10s)
@@ -545,7 +570,7 @@ test "a folder that can't be reached for a while hasn't gone away" {
 test "of two copies that start together, one does the work" {
   with_campaign(() => {
     write_file("camp/day1.csv", observations)
-    copies = [start_command(arguments), start_command(arguments)]
+    copies = [watching.start(), watching.start()]
     wait(5s)
     expect copies.count(command => said(command) == converted) == 1
     expect copies.count(command => {
@@ -558,7 +583,7 @@ test "whatever fails, the results are whole, and are written once" {
   with_campaign(() => {
     write_file("camp/day1.csv", observations)
     first = simulate(() => {
-      command = start_command(arguments)
+      command = watching.start()
       wait(5s)
       command
     })
@@ -569,7 +594,7 @@ test "whatever fails, the results are whole, and are written once" {
     expect before is none or before == expected
     expect before == expected or not said(first).contains(converted)
 
-    second = start_command(arguments)
+    second = watching.start()
     wait(5s)
     expect said(second) == if before is none { converted } else { "" }
     expect read_file("camp/results/day1.csv") == expected
@@ -622,7 +647,7 @@ fn FileModel.tick(edit self) {
 
 test "the folder agrees with a model, whatever the crew does to it" (steps: Steps) {
   with_campaign(() => {
-    var runs: List<HostProcess> = [start_command(arguments)]
+    var runs: List<HostProcess> = [watching.start()]
     var files = Day.all.map(_ => FileModel {})
     for step in with_ticks(steps) {
       match step {
@@ -643,7 +668,7 @@ test "the folder agrees with a model, whatever the crew does to it" (steps: Step
           command = runs[runs.size - 1]
           command.signal(:kill)
           _ = command.wait_for_exit(1s)
-          runs.push(start_command(arguments))
+          runs.push(watching.start())
           for edit file in files { file.quiet_ticks = 0 }
         }
         :tick => {
@@ -692,7 +717,7 @@ fn Route.write(self, contents: Str) {
 
 test "however a file is written, each draft gets one answer" (route: Route, drafts: Drafts) {
   with_campaign(() => {
-    command = start_command(arguments)
+    command = watching.start()
     wait(1s)
     var results_of: Contents? = none, mistakes = 0, outdated = 0
     for index, (contents, is_left_long) in drafts {
@@ -725,7 +750,7 @@ fn fail_calls(count: Int) {
 
 test "a file whose conversion is cut short is converted again, and written once" {
   with_campaign(() => {
-    command = start_command(arguments)
+    command = watching.start()
     failures = each(1, 4)
     fail_calls(failures)
     write_file("camp/day1.csv", observations)
@@ -742,7 +767,7 @@ fn lose_grid(attempts: Int = 1) {
 
 test "a reload is waited for, however long the grid's disk takes" {
   with_campaign(() => {
-    command = start_command(arguments)
+    command = watching.start()
     wait(1s)
     lose_grid()
     set_disk_fault(:stalled("testdata/geoid.asc"))
@@ -758,7 +783,7 @@ test "a reload is waited for, however long the grid's disk takes" {
 
 test "a reload that fails ends the command in a few seconds, and says why" {
   with_campaign(() => {
-    command = start_command(arguments)
+    command = watching.start()
     wait(1s)
     lose_grid(attempts: 5)
     reason = each("has changed", "no such file")
@@ -783,7 +808,7 @@ test "a folder that's replaced during a conversion doesn't get the old one's res
   with_campaign(() => {
     write_file("camp/day1.csv", observations)
     fail_calls(1)
-    command = start_command(arguments)
+    command = watching.start()
     wait(2.5s)
     replace_folder()
     expect command.wait_for_exit(10s) == 1
@@ -795,7 +820,7 @@ test "a folder that's replaced as the command starts isn't used without its lock
   with_campaign(() => {
     write_file("office/published.csv", "benchmark,height\nA,1\n")
     set_disk_fault(:stalled("office/published.csv"))
-    command = start_command(arguments.replace("camp/published", "office/published"))
+    command = CommandLine { published: "office/published.csv" }.start()
     wait(1s)
     replace_folder()
     set_disk_fault(:ok)
@@ -809,14 +834,14 @@ const last_file_operation = 80
 test "whenever the folder is replaced, the new one has one command, and only its own results" {
   with_campaign(() => {
     io.rename("camp/published.csv", "published.csv")
-    options = arguments.replace("camp/published", "published")
+    line = CommandLine { published: "published.csv" }
     write_file("camp/day1.csv", observations)
     operation = each(1..=last_file_operation)
     (first, replaced) = sim.pause_at_file_operation(
       operation,
       1m,
       () => {
-        command = start_command(options)
+        command = line.start()
         wait(3s)
         command
       },
@@ -830,7 +855,7 @@ test "whenever the folder is replaced, the new one has one command, and only its
     if operation == last_file_operation { expect replaced is none }
     if replaced is none { return }
 
-    second = start_command(options)
+    second = line.start()
     wait(10s)
     expect [first, second].count(command => command.exit_code() is none) == 1
     expect read_file("camp/results/day1.csv") == Contents.only_a.part_of(expected)
@@ -841,10 +866,10 @@ test "a grid module that keeps failing ends the command, and leaves the file for
   with_campaign(() => {
     write_file("camp/day1.csv", observations)
     fail_calls(5)
-    expect_refusal(arguments, 1, "the grid module keeps failing")
+    expect_refusal(watching, 1, "the grid module keeps failing")
     expect read_file("camp/results/day1.csv") is none
 
-    _ = start_command(arguments)
+    _ = watching.start()
     wait(5s)
     expect read_file("camp/results/day1.csv") == expected
   })
@@ -853,12 +878,12 @@ test "a grid module that keeps failing ends the command, and leaves the file for
 test "a command that can't start says why" {
   with_campaign(() => {
     write_file("camp/day1.csv", observations)
-    expect_refusal(arguments.replace("0.02", "-0.02"), 2, "can't be negative")
-    expect_refusal(arguments.replace("0.02", "0.02001"), 2, "--tolerance")
-    expect_refusal(arguments.replace("geoid.asc", "damaged/nan.asc"), 1, "line 2: a separation")
-    expect_refusal(arguments.replace("published.csv", "absent.csv"), 1, "no such file")
-    expect_refusal(arguments.replace("published.csv", "day1.csv"), 1, "it has no height column")
-    expect_refusal(arguments.replace("0.02 camp", "0.02 absent"), 1, "no such file")
+    expect_refusal(CommandLine { tolerance: "-0.02" }, 2, "can't be negative")
+    expect_refusal(CommandLine { tolerance: "0.02001" }, 2, "--tolerance")
+    expect_refusal(CommandLine { grid: "testdata/damaged/nan.asc" }, 1, "line 2: a separation")
+    expect_refusal(CommandLine { published: "camp/absent.csv" }, 1, "no such file")
+    expect_refusal(CommandLine { published: "camp/day1.csv" }, 1, "it has no height column")
+    expect_refusal(CommandLine { campaign: "absent" }, 1, "no such file")
     expect read_file("camp/results/day1.csv") is none
   })
 }
@@ -866,7 +891,7 @@ test "a command that can't start says why" {
 test "a grid that may not be read isn't taken for one behind a link" {
   with_campaign(() => {
     file_details.chmod("testdata/geoid.asc", 0o200)
-    expect run_command(each(arguments, report_arguments)) == CommandResult {
+    expect each(watching, reporting).run() == CommandResult {
       exit_code: 1,
       stderr: "heights: \"testdata/geoid.asc\": access is denied\n",
     }
@@ -893,8 +918,8 @@ test "an empty published file is refused for its header" {
 
 test "a grid with a missing node is refused, with the first line that has one" {
   with_campaign(() => {
-    grid = each("damaged/marked.asc", "damaged/marked-twice.asc")
-    expect_nothing_converted(arguments.replace("geoid.asc", grid), "line 3: a node has no data")
+    grid = each("testdata/damaged/marked.asc", "testdata/damaged/marked-twice.asc")
+    expect_nothing_converted(CommandLine { grid }, "line 3: a node has no data")
   })
 }
 
@@ -902,33 +927,30 @@ test "a node is taken for the mark for no data by all its digits" {
   with_campaign(() => {
     grid = testdata.read("geoid.asc").replace("-15.5000", "-88.888849999999999999")
     write_file("testdata/geoid.asc", grid)
-    expect_nothing_converted(each(arguments, report_arguments), "line 3: a node has no data")
+    expect_nothing_converted(each(watching, reporting), "line 3: a node has no data")
   })
 }
 
 fn expect_published_refused(published: Str, message: Str) {
   with_campaign(() => {
     write_file("camp/published.csv", published)
-    expect_nothing_converted(arguments, message)
+    expect_nothing_converted(watching, message)
   })
 }
 
 // The command gives this reason and exits with 1, though a good file is waiting.
-fn expect_nothing_converted(options: Str, message: Str) {
+fn expect_nothing_converted(line: CommandLine, message: Str) {
   write_file("camp/day1.csv", observations)
-  command = start_command(options)
+  command = line.start()
   wait(5s)
   expect not io.exists("camp/results")
   expect command.exit_code() == 1 and said(command).contains(message)
 }
 
-fn expect_refusal(command: Str, exit_code: Int, message: Str) {
-  ended = run_command(command)
+fn expect_refusal(line: CommandLine, exit_code: Int, message: Str) {
+  ended = line.run()
   expect ended.exit_code == exit_code and ended.stderr.contains(message) and ended.stdout == ""
 }
-
-const report_arguments =
-  "--grid testdata/geoid.asc --published camp/published.csv --tolerance 0.02 --report camp"
 
 const report_header = "benchmark,occupations,kept,spread,leveled_height,published_height,"
   + "difference,status,bias,residual,advice\n"
@@ -938,7 +960,7 @@ fn observe(name: Str, rows: Str) { write_file("camp/{name}", "{header}{rows}") }
 
 // Returns the report's messages.
 fn expect_report(lines: Str, exit_code: Int = 0) -> Text {
-  ended = run_command(report_arguments)
+  ended = reporting.run()
   expect ended.stdout == "{report_header}{lines}\n" and ended.exit_code == exit_code
   ended.stderr
 }
@@ -972,7 +994,7 @@ test "a report has every benchmark that's published or observed" {
 
         """,
     )
-    ended = run_command(report_arguments.replace("camp/published", "published"))
+    ended = CommandLine { report: true, published: "published.csv" }.run()
     expect ended.stdout == report_header + """
       A,2,2,0.0100,116.0350,116.0100,0.0250,exceeds_tolerance,0.0200,0.0050,
       B,2,2,0.0100,215.7200,215.7000,0.0200,ok,0.0200,0.0000,
@@ -1161,8 +1183,8 @@ test "a report that finds no observation files is neither printed nor saved" {
   with_campaign(() => {
     write_file("latest.csv", earlier_report)
     write_file(each("camp/notes.txt", "camp/week1/day1.csv", "camp/old.csv/day1.csv"), observations)
-    options = each("{report_arguments}", saving_as("latest.csv"), saving_as("new.csv"))
-    expect run_command(options) == CommandResult { exit_code: 1, stderr: nothing_to_report }
+    line = each(reporting, saving_as("latest.csv"), saving_as("new.csv"))
+    expect line.run() == CommandResult { exit_code: 1, stderr: nothing_to_report }
     expect read_file("latest.csv") == earlier_report and read_file("new.csv") is none
   })
 }
@@ -1177,7 +1199,7 @@ test "a report that leaves every file out says why, and is neither printed nor s
       "day2.csv": left out: it has no observations
 
       """
-    expect run_command(each("{report_arguments}", saving_as("latest.csv")))
+    expect each(reporting, saving_as("latest.csv")).run()
       == CommandResult { exit_code: 1, stderr: left_out + nothing_to_report }
     expect read_file("latest.csv") == earlier_report
   })
@@ -1186,11 +1208,11 @@ test "a report that leaves every file out says why, and is neither printed nor s
 test "a report that can't start says why, and prints nothing" {
   with_campaign(() => {
     write_file("camp/day1.csv", observations)
-    expect_refusal(report_arguments.replace("0.02", "-0.02"), 2, "can't be negative")
-    expect_refusal(report_arguments.replace("geoid.asc", "damaged/marked.asc"), 1, "no data")
-    expect_refusal(report_arguments.replace("published.csv", "absent.csv"), 1, "no such file")
-    expect_refusal(report_arguments.replace("published.csv", "day1.csv"), 1, "no height column")
-    expect_refusal(report_arguments.replace("report camp", "report absent"), 1, "no such file")
+    expect_refusal(CommandLine { report: true, tolerance: "-0.02" }, 2, "can't be negative")
+    expect_refusal(CommandLine { report: true, grid: "testdata/damaged/marked.asc" }, 1, "no data")
+    expect_refusal(CommandLine { report: true, published: "camp/absent.csv" }, 1, "no such file")
+    expect_refusal(CommandLine { report: true, published: "camp/day1.csv" }, 1, "no height column")
+    expect_refusal(CommandLine { report: true, campaign: "absent" }, 1, "no such file")
   })
 }
 
@@ -1234,7 +1256,7 @@ test "a file with a pair of ditto marks gets no results, and is left out of a re
     messages = expect_report(report_on_first_part, exit_code: 3)
     expect messages.starts_with(`"day2.csv": left out: line 3: `) and messages.contains("ditto")
 
-    command = start_command(arguments)
+    command = watching.start()
     wait(5s)
     expect said(command).contains(`"day2.csv": not converted: line 3: `)
     expect read_file("camp/results/day2.csv") is none
@@ -1309,7 +1331,7 @@ test "a report leaves out a file for as long as it's known to be open for writin
 test "a report doesn't wait for a file to settle" {
   with_campaign(() => {
     write_file("camp/day1.csv", observations)
-    expect start_command(report_arguments).wait_for_exit(100ms) == 0
+    expect reporting.start().wait_for_exit(100ms) == 0
   })
 }
 
@@ -1319,7 +1341,7 @@ test "a report survives restarts of the grid module, unless it keeps failing" {
     failures = each(1, 4, 5)
     fail_calls(failures)
     if failures == 5 {
-      expect_refusal(report_arguments, 1, "the grid module keeps failing")
+      expect_refusal(reporting, 1, "the grid module keeps failing")
     } else {
       expect expect_report(report_on_observations).count("was stopped") == failures
     }
@@ -1331,13 +1353,13 @@ const last_report_operation = 40
 // Runs a report, and interrupts it at each of its file operations in turn. Returns none for the
 // runs that ended first.
 fn report_interrupted<T: Owned>(
-  options: Str,
+  line: CommandLine,
   last_operation: Int = last_report_operation,
   interruption: concurrent fn() -> T,
 ) -> CommandResult? {
   operation = each(1..=last_operation)
   (ended, interrupted) =
-    sim.pause_at_file_operation(operation, 1m, () => run_command(options), _ => interruption())
+    sim.pause_at_file_operation(operation, 1m, () => line.run(), _ => interruption())
 
   // The last run shows that no operation was left out.
   if operation == last_operation { expect interrupted is none }
@@ -1348,7 +1370,7 @@ test "whenever a file is renamed or sent again, a report has all of it or says t
   with_campaign(() => {
     write_file("camp/day1.csv", observations)
     is_renamed = each(false, true)
-    ended = report_interrupted(report_arguments, () => {
+    ended = report_interrupted(reporting, () => {
       if is_renamed {
         io.rename("camp/day1.csv", "camp/day2.csv")
         return none
@@ -1374,7 +1396,8 @@ test "whenever the folder is replaced, a report is on one campaign, or isn't pri
     io.rename("camp/published.csv", "published.csv")
     write_file("camp/day1.csv", first_part)
     observe("day2.csv", last_row)
-    ended = report_interrupted(report_arguments.replace("camp/published", "published"), () => {
+    line = CommandLine { report: true, published: "published.csv" }
+    ended = report_interrupted(line, () => {
       replace_folder()
       observe("day1.csv", at_corner("A", "101"))
       observe("day2.csv", at_corner("B", "102"))
@@ -1397,8 +1420,8 @@ test "whenever the folder is replaced, a report is on one campaign, or isn't pri
 test "whenever another copy starts during a report, it writes the results once" {
   with_campaign(() => {
     write_file("camp/day1.csv", observations)
-    ended = report_interrupted(report_arguments, () => {
-      watcher = start_command(arguments)
+    ended = report_interrupted(reporting, () => {
+      watcher = watching.start()
       wait(3s)
       expect said(watcher) == converted and watcher.exit_code() is none
     }) else return
@@ -1416,12 +1439,12 @@ test "whatever another copy is doing, reports go ahead and don't disturb it" {
       operation,
       1m,
       () => {
-        command = start_command(arguments)
+        command = watching.start()
         wait(3s)
         command
       },
       _ => {
-        for report in [start_command(report_arguments), start_command(report_arguments)] {
+        for report in [reporting.start(), reporting.start()] {
           expect report.wait_for_exit(1s) == 0
           expect report.stdout() == "{report_header}{report_on_observations}\n"
         }
@@ -1439,7 +1462,7 @@ test "whatever fails, a report is right for the files that it used, and changes 
     write_file("camp/day1.csv", first_part)
     observe("day2.csv", last_row)
     before = io.list("camp")
-    ended = simulate(() => run_command(report_arguments))
+    ended = simulate(() => reporting.run())
 
     is_left_out = ["day1.csv", "day2.csv"].map(name => ended.stderr.contains("{name}\": left out"))
     if ended.exit_code is 0 | 3 {
@@ -1460,8 +1483,6 @@ test "whatever fails, a report is right for the files that it used, and changes 
     expect io.list("camp") == before
   })
 }
-
-fn saving_as(file: Str) -> Text { "{report_arguments} --output {file}" }
 
 const earlier_report = "benchmark,height\nA,116.03\nZ,7\n"
 
@@ -1485,22 +1506,22 @@ test "a report is saved in place of being printed, with the same messages and ex
   with_evening(() => {
     is_complete = each(true, false)
     if not is_complete { observe("day3.csv", "B,40.25,-105.875,19") }
-    printed = run_command(report_arguments)
+    printed = reporting.run()
     expect printed.stdout == evening_report and printed.exit_code == if is_complete { 0 } else { 3 }
     expect printed.stderr.contains(if is_complete { "set aside" } else { "day3.csv" })
 
     file = each("office/latest.csv", "report.csv", "./office/./new.csv", "camp/../camp.csv")
-    expect run_command(saving_as(file)) == CommandResult { ..printed, stdout: "" }
+    expect saving_as(file).run() == CommandResult { ..printed, stdout: "" }
     expect read_file(file.replace("camp/../", "").replace("./", "")) == evening_report
   })
 }
 
 test "the same command line serves every evening, even if the report gets shorter" {
   with_evening(() => {
-    expect run_command(saving_as("office/latest.csv")).exit_code == 0
+    expect saving_as("office/latest.csv").run().exit_code == 0
     remove_file("camp/day2.csv")
     write_file("camp/day1.csv", first_part)
-    expect run_command(saving_as("office/latest.csv")) == CommandResult {}
+    expect saving_as("office/latest.csv").run() == CommandResult {}
     expect read_file("office/latest.csv") == "{report_header}{report_on_first_part}\n"
     expect io.list_names("office") == ["latest.csv"]
   })
@@ -1510,7 +1531,7 @@ test "a report is saved where a link leads, and the link stays" {
   with_evening(() => {
     if each(false, true) { remove_file("office/latest.csv") }
     file_details.make_symlink("office/latest.csv", "link.csv")
-    expect run_command(saving_as("link.csv")).exit_code == 0
+    expect saving_as("link.csv").run().exit_code == 0
     expect read_file("office/latest.csv") == evening_report
     expect file_details.link_target("link.csv") == "office/latest.csv".bytes
   })
@@ -1523,15 +1544,22 @@ fn expect_office_as_it_was() {
 
 test "a run that would print no report saves none" {
   with_evening(() => {
-    options = saving_as(each("office/latest.csv", "office/new.csv"))
-    expect_refusal(options.replace("0.02", "-0.02"), 2, "can't be negative")
-    expect_refusal(options.replace("--tolerance", "--tolerence"), 2, "--tolerence")
-    expect_refusal(options.replace("geoid.asc", "damaged/marked.asc"), 1, "no data")
-    expect_refusal(options.replace("published.csv", "absent.csv"), 1, "no such file")
-    expect_refusal(options.replace("published.csv", "day1.csv"), 1, "no height column")
-    expect_refusal(options.replace("report camp", "report absent"), 1, "no such file")
+    file = each("office/latest.csv", "office/new.csv")
+    line = saving_as(file)
+    expect_refusal(CommandLine { ..line, tolerance: "-0.02" }, 2, "can't be negative")
+    misspelled = run_command(
+      "--grid testdata/geoid.asc --published camp/published.csv --tolerence 0.02 --report camp"
+        + " --output {file}"
+    )
+    expect misspelled.exit_code == 2 and misspelled.stderr.contains("--tolerence")
+    expect misspelled.stdout == ""
+
+    expect_refusal(CommandLine { ..line, grid: "testdata/damaged/marked.asc" }, 1, "no data")
+    expect_refusal(CommandLine { ..line, published: "camp/absent.csv" }, 1, "no such file")
+    expect_refusal(CommandLine { ..line, published: "camp/day1.csv" }, 1, "no height column")
+    expect_refusal(CommandLine { ..line, campaign: "absent" }, 1, "no such file")
     fail_calls(5)
-    expect_refusal(options, 1, "the grid module keeps failing")
+    expect_refusal(line, 1, "the grid module keeps failing")
     expect_office_as_it_was()
   })
 }
@@ -1539,7 +1567,7 @@ test "a run that would print no report saves none" {
 test "--output needs --report" {
   with_evening(() => {
     file = each("office/latest.csv", "office/new.csv")
-    expect_refusal("{arguments} --output {file}", 2, "--output needs --report")
+    expect_refusal(CommandLine { output: file }, 2, "--output needs --report")
     expect_office_as_it_was()
     expect not io.exists("camp/results")
   })
@@ -1552,7 +1580,7 @@ test "the help shows --output" {
 }
 
 fn expect_not_saved(file: Str, reason: Str) {
-  ended = run_command(saving_as(file))
+  ended = saving_as(file).run()
   message = ended.stderr.lines().last() else panic("there's no message")
   expect message.starts_with("heights: \"{file}\": the report can't be saved: ")
   expect message.contains(reason) and ended.exit_code == 1 and ended.stdout == ""
@@ -1609,9 +1637,9 @@ test "a report isn't saved over the published heights" {
     remove_file("camp/published.csv")
     file_details.make_symlink("office/latest.csv", "link.csv")
     published = each("office/latest.csv", "link.csv")
-    options =
-      saving_as(each("office/latest.csv", "link.csv")).replace("camp/published.csv", published)
-    expect_refusal(options, 1, "it would replace the published heights")
+    output = each("office/latest.csv", "link.csv")
+    line = CommandLine { report: true, published, output }
+    expect_refusal(line, 1, "it would replace the published heights")
     expect_office_as_it_was()
   })
 }
@@ -1621,7 +1649,7 @@ test "through a kill, a power cut or a failing disk, a report is saved whole or 
     // With one observation file, a fault that leaves it out can't make a different report.
     write_file("camp/day1.csv", observations)
     if each(false, true) { write_file("latest.csv", earlier_report) }
-    check_all_or_nothing(saving_as("latest.csv"))
+    check_all_or_nothing(saving_as("latest.csv").arguments())
   })
 }
 
@@ -1631,7 +1659,7 @@ test "whatever fails, a saved report is right for the files that it used" {
     observe("day2.csv", last_row)
     write_file("latest.csv", earlier_report)
     before = io.list("camp")
-    ended = simulate(() => run_command(saving_as("latest.csv")))
+    ended = simulate(() => saving_as("latest.csv").run())
 
     is_used = ["day1.csv", "day2.csv"].map(name => not ended.stderr.contains("{name}\": left out"))
     lines = match (is_used[0], is_used[1]) {
@@ -1653,12 +1681,12 @@ test "whatever fails, a saved report is right for the files that it used" {
 
 test "wherever a save is interrupted, its file is whole, and other copies can save and convert" {
   with_evening(() => {
-    options = saving_as("office/latest.csv")
+    line = saving_as("office/latest.csv")
     looser_report = evening_report.replace("exceeds_tolerance", "ok")
-    ended = report_interrupted(options, last_operation: last_file_operation, () => {
+    ended = report_interrupted(line, last_operation: last_file_operation, () => {
       expect [earlier_report, evening_report].any(whole => read_file("office/latest.csv") == whole)
-      watcher = start_command(arguments)
-      expect run_command(options.replace("0.02", "0.03")).exit_code == 0
+      watcher = watching.start()
+      expect CommandLine { ..line, tolerance: "0.03" }.run().exit_code == 0
       expect read_file("office/latest.csv") == looser_report
       wait(3s)
       expect said(watcher).count(": converted") == 2 and watcher.exit_code() is none
