@@ -829,31 +829,15 @@ test "a folder that's replaced as the command starts isn't used without its lock
   })
 }
 
-const last_file_operation = 80
-
 test "whenever the folder is replaced, the new one has one command, and only its own results" {
   with_campaign(() => {
     io.rename("camp/published.csv", "published.csv")
     line = CommandLine { published: "published.csv" }
     write_file("camp/day1.csv", observations)
-    operation = each(1..=last_file_operation)
-    (first, replaced) = sim.pause_at_file_operation(
-      operation,
-      1m,
-      () => {
-        command = line.start()
-        wait(3s)
-        command
-      },
-      _ => {
-        replace_folder()
-        write_file("camp/day1.csv", Contents.only_a.part_of(observations))
-      },
-    )
-
-    // The last run shows that no operation was left out.
-    if operation == last_file_operation { expect replaced is none }
-    if replaced is none { return }
+    (first, true) = line.start_interrupted(() => {
+      replace_folder()
+      write_file("camp/day1.csv", Contents.only_a.part_of(observations))
+    }) else return
 
     second = line.start()
     wait(10s)
@@ -1348,29 +1332,46 @@ test "a report survives restarts of the grid module, unless it keeps failing" {
   })
 }
 
-const last_report_operation = 40
-
-// Runs a report, and interrupts it at each of its file operations in turn. Returns none for the
-// runs that ended first.
-fn report_interrupted<T: Owned>(
-  line: CommandLine,
-  last_operation: Int = last_report_operation,
+// Does the work once for each of its first file operations, and interrupts it just before that one.
+// Returns the work's result, and false if it had ended by then.
+fn interrupt_each_operation<R: Owned, T: Owned>(
+  last_operation: Int,
+  work: concurrent fn() -> R,
   interruption: concurrent fn() -> T,
-) -> CommandResult? {
+) -> (R, Bool) {
   operation = each(1..=last_operation)
-  (ended, interrupted) =
-    sim.pause_at_file_operation(operation, 1m, () => line.run(), _ => interruption())
+  (done, interrupted) = sim.pause_at_file_operation(operation, 1m, work, _ => interruption())
 
   // The last run shows that no operation was left out.
   if operation == last_operation { expect interrupted is none }
-  interrupted.map(_ => ended)
+  (done, interrupted is not none)
+}
+
+// Interrupts a watcher's first three seconds, in which it converts the files that are there.
+fn CommandLine.start_interrupted<T: Owned>(
+  self,
+  interruption: concurrent fn() -> T,
+) -> (HostProcess, Bool) {
+  interrupt_each_operation(80, () => {
+    command = @start()
+    wait(3s)
+    command
+  }, interruption)
+}
+
+fn CommandLine.run_interrupted<T: Owned>(
+  self,
+  interruption: concurrent fn() -> T,
+) -> (CommandResult, Bool) {
+  last_operation = if @output is none { 40 } else { 80 }
+  interrupt_each_operation(last_operation, () => @run(), interruption)
 }
 
 test "whenever a file is renamed or sent again, a report has all of it or says that it has none" {
   with_campaign(() => {
     write_file("camp/day1.csv", observations)
     is_renamed = each(false, true)
-    ended = report_interrupted(reporting, () => {
+    (ended, true) = reporting.run_interrupted(() => {
       if is_renamed {
         io.rename("camp/day1.csv", "camp/day2.csv")
         return none
@@ -1397,7 +1398,7 @@ test "whenever the folder is replaced, a report is on one campaign, or isn't pri
     write_file("camp/day1.csv", first_part)
     observe("day2.csv", last_row)
     line = CommandLine { report: true, published: "published.csv" }
-    ended = report_interrupted(line, () => {
+    (ended, true) = line.run_interrupted(() => {
       replace_folder()
       observe("day1.csv", at_corner("A", "101"))
       observe("day2.csv", at_corner("B", "102"))
@@ -1420,7 +1421,7 @@ test "whenever the folder is replaced, a report is on one campaign, or isn't pri
 test "whenever another copy starts during a report, it writes the results once" {
   with_campaign(() => {
     write_file("camp/day1.csv", observations)
-    ended = report_interrupted(reporting, () => {
+    (ended, true) = reporting.run_interrupted(() => {
       watcher = watching.start()
       wait(3s)
       expect said(watcher) == converted and watcher.exit_code() is none
@@ -1434,24 +1435,13 @@ test "whenever another copy starts during a report, it writes the results once" 
 test "whatever another copy is doing, reports go ahead and don't disturb it" {
   with_campaign(() => {
     write_file("camp/day1.csv", observations)
-    operation = each(1..=last_file_operation)
-    (watcher, reported) = sim.pause_at_file_operation(
-      operation,
-      1m,
-      () => {
-        command = watching.start()
-        wait(3s)
-        command
-      },
-      _ => {
-        for report in [reporting.start(), reporting.start()] {
-          expect report.wait_for_exit(1s) == 0
-          expect report.stdout() == "{report_header}{report_on_observations}\n"
-        }
-      },
-    )
+    (watcher, _) = watching.start_interrupted(() => {
+      for report in [reporting.start(), reporting.start()] {
+        expect report.wait_for_exit(1s) == 0
+        expect report.stdout() == "{report_header}{report_on_observations}\n"
+      }
+    })
 
-    if operation == last_file_operation { expect reported is none }
     wait(2m)
     expect said(watcher) == converted and read_file("camp/results/day1.csv") == expected
   })
@@ -1683,7 +1673,7 @@ test "wherever a save is interrupted, its file is whole, and other copies can sa
   with_evening(() => {
     line = saving_as("office/latest.csv")
     looser_report = evening_report.replace("exceeds_tolerance", "ok")
-    ended = report_interrupted(line, last_operation: last_file_operation, () => {
+    (ended, true) = line.run_interrupted(() => {
       expect [earlier_report, evening_report].any(whole => read_file("office/latest.csv") == whole)
       watcher = watching.start()
       expect CommandLine { ..line, tolerance: "0.03" }.run().exit_code == 0
