@@ -859,16 +859,40 @@ test "a grid module that keeps failing ends the command, and leaves the file for
   })
 }
 
-test "a command that can't start says why" {
-  with_campaign(() => {
-    write_file("camp/day1.csv", observations)
-    expect_refusal(CommandLine { tolerance: "-0.02" }, 2, "can't be negative")
-    expect_refusal(CommandLine { tolerance: "0.02001" }, 2, "--tolerance")
-    expect_refusal(CommandLine { grid: "testdata/damaged/nan.asc" }, 1, "line 2: a separation")
-    expect_refusal(CommandLine { published: "camp/absent.csv" }, 1, "no such file")
-    expect_refusal(CommandLine { published: "camp/day1.csv" }, 1, "it has no height column")
-    expect_refusal(CommandLine { campaign: "absent" }, 1, "no such file")
-    expect read_file("camp/results/day1.csv") is none
+// Each has the exit code, and a part of the message.
+const reasons_not_to_start: List<(CommandLine, Int, Text)> = [
+  (CommandLine { tolerance: "-0.02" }, 2, "can't be negative"),
+  (CommandLine { tolerance: "0.02001" }, 2, "--tolerance"),
+  (CommandLine { grid: "testdata/damaged/nan.asc" }, 1, "line 2: a separation"),
+  (CommandLine { grid: "testdata/damaged/marked.asc" }, 1, "no data"),
+  (CommandLine { published: "camp/absent.csv" }, 1, "no such file"),
+  (CommandLine { published: "camp/day1.csv" }, 1, "it has no height column"),
+  (CommandLine { campaign: "absent" }, 1, "no such file"),
+]
+
+test "a command that can't start says why, and prints and saves nothing" {
+  with_evening(() => {
+    job = each(watching, reporting, saving_as("office/latest.csv"), saving_as("office/new.csv"))
+    for (line, exit_code, message) in reasons_not_to_start {
+      expect_refusal(
+        CommandLine { ..line, report: job.report, output: job.output },
+        exit_code,
+        message,
+      )
+    }
+
+    expect not io.exists("camp/results")
+    expect_office_as_it_was()
+  })
+}
+
+test "a misspelled option is refused, and no report is saved" {
+  with_evening(() => {
+    file = each("office/latest.csv", "office/new.csv")
+    inputs = "--grid testdata/geoid.asc --published camp/published.csv"
+    ended = run_command("{inputs} --tolerence 0.02 --report camp --output {file}")
+    expect ended.exit_code == 2 and ended.stderr.contains("--tolerence") and ended.stdout == ""
+    expect_office_as_it_was()
   })
 }
 
@@ -1189,17 +1213,6 @@ test "a report that leaves every file out says why, and is neither printed nor s
   })
 }
 
-test "a report that can't start says why, and prints nothing" {
-  with_campaign(() => {
-    write_file("camp/day1.csv", observations)
-    expect_refusal(CommandLine { report: true, tolerance: "-0.02" }, 2, "can't be negative")
-    expect_refusal(CommandLine { report: true, grid: "testdata/damaged/marked.asc" }, 1, "no data")
-    expect_refusal(CommandLine { report: true, published: "camp/absent.csv" }, 1, "no such file")
-    expect_refusal(CommandLine { report: true, published: "camp/day1.csv" }, 1, "no height column")
-    expect_refusal(CommandLine { report: true, campaign: "absent" }, 1, "no such file")
-  })
-}
-
 const report_on_first_part = """
   A,1,1,,116.0000,116.0100,-0.0100,ok,,,occupy
   B,0,0,,,215.7000,,not_seen,,,occupy
@@ -1447,30 +1460,34 @@ test "whatever another copy is doing, reports go ahead and don't disturb it" {
   })
 }
 
+// Reports on two files, under each fault in turn. Returns how that ended, and the right report for
+// the files that it didn't say were left out. There's none if it left out both.
+fn CommandLine.report_under_faults(self) -> (CommandResult, Text?) {
+  write_file("camp/day1.csv", first_part)
+  observe("day2.csv", last_row)
+  before = io.list("camp")
+  ended = simulate(() => @run())
+
+  expect io.list("camp") == before
+  if ended.exit_code is 0 | 3 {
+    expect (ended.exit_code == 3) == ended.stderr.contains("left out")
+  }
+
+  is_used = ["day1.csv", "day2.csv"].map(name => not ended.stderr.contains("{name}\": left out"))
+  lines = match (is_used[0], is_used[1]) {
+    (true, true) => report_on_observations
+    (true, false) => report_on_first_part
+    (false, true) => "A,0,0,,,116.0100,,not_seen,,,occupy\n{report_on_observations.lines()[1]}"
+    (false, false) => return (ended, none)
+  }
+
+  (ended, "{report_header}{lines}\n")
+}
+
 test "whatever fails, a report is right for the files that it used, and changes nothing" {
   with_campaign(() => {
-    write_file("camp/day1.csv", first_part)
-    observe("day2.csv", last_row)
-    before = io.list("camp")
-    ended = simulate(() => reporting.run())
-
-    is_left_out = ["day1.csv", "day2.csv"].map(name => ended.stderr.contains("{name}\": left out"))
-    if ended.exit_code is 0 | 3 {
-      lines = ended.stdout.lines()[1..]
-      for index, line in report_on_observations.lines() {
-        expect if is_left_out[index] {
-          lines[index].contains("not_seen")
-        } else {
-          lines[index] == line
-        }
-      }
-
-      expect (ended.exit_code == 3) == ended.stderr.contains("left out") and is_left_out.has(false)
-    } else {
-      expect ended.stdout == ""
-    }
-
-    expect io.list("camp") == before
+    (ended, right_report) = reporting.report_under_faults()
+    expect if ended.exit_code is 0 | 3 { right_report == ended.stdout } else { ended.stdout == "" }
   })
 }
 
@@ -1532,24 +1549,11 @@ fn expect_office_as_it_was() {
   expect read_file("office/latest.csv") == earlier_report
 }
 
-test "a run that would print no report saves none" {
+test "a grid module that keeps failing leaves the earlier report, and saves no other" {
   with_evening(() => {
-    file = each("office/latest.csv", "office/new.csv")
-    line = saving_as(file)
-    expect_refusal(CommandLine { ..line, tolerance: "-0.02" }, 2, "can't be negative")
-    misspelled = run_command(
-      "--grid testdata/geoid.asc --published camp/published.csv --tolerence 0.02 --report camp"
-        + " --output {file}"
-    )
-    expect misspelled.exit_code == 2 and misspelled.stderr.contains("--tolerence")
-    expect misspelled.stdout == ""
-
-    expect_refusal(CommandLine { ..line, grid: "testdata/damaged/marked.asc" }, 1, "no data")
-    expect_refusal(CommandLine { ..line, published: "camp/absent.csv" }, 1, "no such file")
-    expect_refusal(CommandLine { ..line, published: "camp/day1.csv" }, 1, "no height column")
-    expect_refusal(CommandLine { ..line, campaign: "absent" }, 1, "no such file")
     fail_calls(5)
-    expect_refusal(line, 1, "the grid module keeps failing")
+    file = each("office/latest.csv", "office/new.csv")
+    expect_refusal(saving_as(file), 1, "the grid module keeps failing")
     expect_office_as_it_was()
   })
 }
@@ -1645,27 +1649,11 @@ test "through a kill, a power cut or a failing disk, a report is saved whole or 
 
 test "whatever fails, a saved report is right for the files that it used" {
   with_campaign(() => {
-    write_file("camp/day1.csv", first_part)
-    observe("day2.csv", last_row)
     write_file("latest.csv", earlier_report)
-    before = io.list("camp")
-    ended = simulate(() => saving_as("latest.csv").run())
-
-    is_used = ["day1.csv", "day2.csv"].map(name => not ended.stderr.contains("{name}\": left out"))
-    lines = match (is_used[0], is_used[1]) {
-      (true, true) => report_on_observations
-      (true, false) => report_on_first_part
-      (false, _) => "A,0,0,,,116.0100,,not_seen,,,occupy\n{report_on_observations.lines()[1]}"
-    }
-
-    is_saved = is_used.has(true) and read_file("latest.csv") == "{report_header}{lines}\n"
-    if ended.exit_code is 0 | 3 {
-      expect is_saved and (ended.exit_code == 3) == ended.stderr.contains("left out")
-    } else {
-      expect is_saved or read_file("latest.csv") == earlier_report
-    }
-
-    expect ended.stdout == "" and io.list("camp") == before
+    (ended, right_report) = saving_as("latest.csv").report_under_faults()
+    saved = read_file("latest.csv") else panic("the file is gone")
+    expect right_report == saved or (ended.exit_code is not 0 | 3 and saved == earlier_report)
+    expect ended.stdout == ""
   })
 }
 
