@@ -1,69 +1,21 @@
 // These tests run the real main and the real Rust module, with a simulated disk and clock.
 import file_details
 import io
-import sim
 import unix { Watch }
 import server/scenarios {
   CommandResult, HostProcess, check_all_or_nothing, main_host, read_file, remove_file, run_command,
-  set_disk_fault, start_command, wait, write_file,
+  set_disk_fault, wait, write_file,
 }
 import ./testdata
+import ./scenes/helpers {
+  CommandLine, Contents, Upload, at_corner, converted, cut_short, earlier_report, evening_report,
+  expect_nothing_converted, expect_office_as_it_was, expect_refusal, expect_report,
+  expect_results_in, expected, fail_calls, first_part, header, last_row, observations, observe,
+  publish, replace_folder, report_header, report_on_first_part, report_on_observations, reporting,
+  said, saving_as, watching, with_campaign, with_evening,
+}
 
 with scenarios
-
-// A test names just what it changes from these.
-data CommandLine {
-  grid: Text = "testdata/geoid.asc",
-  published: Text = "camp/published.csv",
-  tolerance: Text = "0.02",
-  report: Bool = false,
-  campaign: Text = "camp",
-  output: Text? = none,
-}
-
-const watching = CommandLine {}
-const reporting = CommandLine { report: true }
-
-fn saving_as(file: Str) -> CommandLine { CommandLine { report: true, output: file } }
-
-fn CommandLine.arguments(self) -> Text {
-  var arguments = "--grid {@grid} --published {@published} --tolerance {@tolerance}"
-  if @report { arguments.add(" --report") }
-  arguments.add(" {@campaign}")
-  if @output is some(file) { arguments.add(" --output {file}") }
-  arguments
-}
-
-fn CommandLine.start(self) -> HostProcess { start_command(@arguments()) }
-fn CommandLine.run(self) -> CommandResult { run_command(@arguments()) }
-
-const header = "benchmark,latitude,longitude,ellipsoidal_height\n"
-
-// The first part looks like a whole file, so it would get results if it were read too soon.
-const first_part = "{header}A,40,-106,100\n"
-const last_row = "B,40.25,-105.875,200\n"
-const observations = first_part + last_row
-
-const expected = """
-  benchmark,latitude,longitude,ellipsoidal_height,separation,leveled_height,published_height,difference,status
-  A,40.000000000,-106.000000000,100.0000,-16.0000,116.0000,116.0100,-0.0100,ok
-  B,40.250000000,-105.875000000,200.0000,-15.7750,215.7750,215.7000,0.0750,exceeds_tolerance
-
-  """
-
-const converted =
-  "\"day1.csv\": converted: 1 ok, 1 over tolerance, 0 unpublished, 0 outside the grid\n"
-
-fn with_campaign(scene: fn()) {
-  published = "benchmark,height\nA,116.01\nB,215.7\n"
-  scenarios.run(main, autostart: false, files: [("camp/published.csv", published)], () => {
-    for (name, contents) in testdata.files { write_file("testdata/{name}", contents) }
-    scene()
-  })
-}
-
-// What the command has said since it started watching.
-fn said(command: HostProcess) -> Text { command.stderr().trim_prefix("watching camp\n") }
 
 test "a file is converted once, however often it lands or the command starts" {
   with_campaign(() => {
@@ -171,28 +123,6 @@ test "a file that arrives in pieces is converted when it's complete" {
   })
 }
 
-// The system only says whether a file is open if it's this user's own, and isn't named by a link.
-type Upload = own | other_users | behind_link
-
-// Creates day1.csv, and leaves it open.
-fn Upload.begin(self) -> io.File {
-  match self {
-    :own => io.open_to_write("camp/day1.csv")
-    :other_users => {
-      main_host().edit_disk(disk => { disk.user = 1000 })
-      file = io.open_to_write("camp/day1.csv")
-      main_host().edit_disk(disk => { disk.user = 1001 })
-      file
-    }
-    :behind_link => {
-      io.make_folders("camp/uploads")
-      file = io.open_to_write("camp/uploads/day1.csv")
-      file_details.make_symlink("uploads/day1.csv", "camp/day1.csv")
-      file
-    }
-  }
-}
-
 fn expect_whole_after_stall(upload: Upload) {
   with_campaign(() => {
     _ = watching.start()
@@ -283,14 +213,6 @@ test "an upload gets its results when it's closed, and never before" (
     wait(5s)
     expect read_file("camp/results/day1.csv") == expected
   })
-}
-
-// The results are written after this long. Starting and saving take about 20 simulated ms more.
-fn expect_results_in(time: Duration) {
-  wait(time)
-  expect read_file("camp/results/day1.csv") is none
-  wait(50ms)
-  expect read_file("camp/results/day1.csv") == expected
 }
 
 test "a file is converted two seconds after its last change" {
@@ -412,8 +334,6 @@ test "a file with a mistake is converted when it has been mended" {
     expect read_file("camp/results/day1.csv") == expected
   })
 }
-
-const cut_short = "it doesn't end with a line break, so it may have been cut short"
 
 test "a file that's cut short gets no results until the rest arrives" {
   with_campaign(() => {
@@ -602,7 +522,6 @@ test "whatever fails, the results are whole, and are written once" {
 }
 
 type Day = monday | tuesday  // With only two files, steps often meet at the same one.
-type Contents = only_a | only_b | mistaken
 type Step = land(Day, Contents) | remove(Day) | remove_results(Day) | kill_and_start | tick
 type Steps = List<(Step, Bool)> where it.size <= 20
 
@@ -617,16 +536,6 @@ fn with_ticks(steps: Steps) -> List<Step> {
   }
 
   all + [:tick, :tick]
-}
-
-// Returns the header and one row, of the observations or of their results.
-fn Contents.part_of(self, whole: Str) -> Text {
-  lines = whole.lines()
-  match self {
-    :only_a => "{lines[0]}\n{lines[1]}\n"
-    :only_b => "{lines[0]}\n{lines[2]}\n"
-    :mistaken => "{lines[0]}\n{lines[1]}\nB,north,west,1\n"
-  }
 }
 
 // What should become of one observation file.
@@ -690,6 +599,7 @@ test "the folder agrees with a model, whatever the crew does to it" (steps: Step
 
 // The ways to write camp/day1.csv. The watch is only told of the first.
 type Route = by_name | by_link | by_hard_link | by_another_machine
+
 type Drafts = List<(Contents, Bool)> where it.size <= 4
 
 fn Route.write(self, contents: Str) {
@@ -741,13 +651,6 @@ test "however a file is written, each draft gets one answer" (route: Route, draf
   })
 }
 
-// A fake can't kill the Rust module, which test/run.sh does. But a wrong answer from it ends the
-// call in the same way, with a panic.
-fn fail_calls(count: Int) {
-  sim.allow_panics(count)
-  for _ in 0..count { Grids.cell_around.answer_next(none) }
-}
-
 test "a file whose conversion is cut short is converted again, and written once" {
   with_campaign(() => {
     command = watching.start()
@@ -796,12 +699,6 @@ test "a reload that fails ends the command in a few seconds, and says why" {
     expect command.wait_for_exit(7s) == 1 and not io.exists("camp/results")
     expect said(command).count(reason) == 5 and said(command).contains("keeps failing")
   })
-}
-
-// The crew puts the campaign away, and makes an empty folder for the next one.
-fn replace_folder() {
-  io.rename("camp", "last-season")
-  io.make_folders("camp")
 }
 
 test "a folder that's replaced during a conversion doesn't get the old one's results" {
@@ -946,33 +843,6 @@ fn expect_published_refused(published: Str, message: Str) {
   })
 }
 
-// The command gives this reason and exits with 1, though a good file is waiting.
-fn expect_nothing_converted(line: CommandLine, message: Str) {
-  write_file("camp/day1.csv", observations)
-  command = line.start()
-  wait(5s)
-  expect not io.exists("camp/results")
-  expect command.exit_code() == 1 and said(command).contains(message)
-}
-
-fn expect_refusal(line: CommandLine, exit_code: Int, message: Str) {
-  ended = line.run()
-  expect ended.exit_code == exit_code and ended.stderr.contains(message) and ended.stdout == ""
-}
-
-const report_header = "benchmark,occupations,kept,spread,leveled_height,published_height,"
-  + "difference,status,bias,residual,advice\n"
-
-fn publish(rows: Str) { write_file("camp/published.csv", "benchmark,height\n{rows}") }
-fn observe(name: Str, rows: Str) { write_file("camp/{name}", "{header}{rows}") }
-
-// Returns the report's messages.
-fn expect_report(lines: Str, exit_code: Int = 0) -> Text {
-  ended = reporting.run()
-  expect ended.stdout == "{report_header}{lines}\n" and ended.exit_code == exit_code
-  ended.stderr
-}
-
 test "a report has every benchmark that's published or observed" {
   with_campaign(() => {
     io.rename("camp/published.csv", "published.csv")
@@ -1016,11 +886,6 @@ test "a report has every benchmark that's published or observed" {
     expect ended.stderr == "\"day1.csv\": G: 42.000000000, -106.000000000 is outside the grid\n"
     expect ended.exit_code == 0
   })
-}
-
-// Returns a row for each ellipsoidal height, at a point whose separation is -16 m.
-fn at_corner(benchmark: Str, heights: Str) -> Text {
-  heights.words().map(height => "{benchmark},40,-106,{height}\n").join("")
 }
 
 test "a report sets aside the occupations that stray, and names each" {
@@ -1213,16 +1078,6 @@ test "a report that leaves every file out says why, and is neither printed nor s
   })
 }
 
-const report_on_first_part = """
-  A,1,1,,116.0000,116.0100,-0.0100,ok,,,occupy
-  B,0,0,,,215.7000,,not_seen,,,occupy
-  """
-
-const report_on_observations = """
-  A,1,1,,116.0000,116.0100,-0.0100,ok,,,occupy
-  B,1,1,,215.7750,215.7000,0.0750,exceeds_tolerance,,,occupy
-  """
-
 test "a report leaves out the whole of a file that has a mistake" {
   with_campaign(() => {
     write_file("camp/day1.csv", first_part)
@@ -1345,41 +1200,6 @@ test "a report survives restarts of the grid module, unless it keeps failing" {
   })
 }
 
-// Does the work once for each of its first file operations, and interrupts it just before that one.
-// Returns the work's result, and false if it had ended by then.
-fn interrupt_each_operation<R: Owned, T: Owned>(
-  last_operation: Int,
-  work: concurrent fn() -> R,
-  interruption: concurrent fn() -> T,
-) -> (R, Bool) {
-  operation = each(1..=last_operation)
-  (done, interrupted) = sim.pause_at_file_operation(operation, 1m, work, _ => interruption())
-
-  // The last run shows that no operation was left out.
-  if operation == last_operation { expect interrupted is none }
-  (done, interrupted is not none)
-}
-
-// Interrupts a watcher's first three seconds, in which it converts the files that are there.
-fn CommandLine.start_interrupted<T: Owned>(
-  self,
-  interruption: concurrent fn() -> T,
-) -> (HostProcess, Bool) {
-  interrupt_each_operation(80, () => {
-    command = @start()
-    wait(3s)
-    command
-  }, interruption)
-}
-
-fn CommandLine.run_interrupted<T: Owned>(
-  self,
-  interruption: concurrent fn() -> T,
-) -> (CommandResult, Bool) {
-  last_operation = if @output is none { 40 } else { 80 }
-  interrupt_each_operation(last_operation, () => @run(), interruption)
-}
-
 test "whenever a file is renamed or sent again, a report has all of it or says that it has none" {
   with_campaign(() => {
     write_file("camp/day1.csv", observations)
@@ -1460,52 +1280,10 @@ test "whatever another copy is doing, reports go ahead and don't disturb it" {
   })
 }
 
-// Reports on two files, under each fault in turn. Returns how that ended, and the right report for
-// the files that it didn't say were left out. There's none if it left out both.
-fn CommandLine.report_under_faults(self) -> (CommandResult, Text?) {
-  write_file("camp/day1.csv", first_part)
-  observe("day2.csv", last_row)
-  before = io.list("camp")
-  ended = simulate(() => @run())
-
-  expect io.list("camp") == before
-  if ended.exit_code is 0 | 3 {
-    expect (ended.exit_code == 3) == ended.stderr.contains("left out")
-  }
-
-  is_used = ["day1.csv", "day2.csv"].map(name => not ended.stderr.contains("{name}\": left out"))
-  lines = match (is_used[0], is_used[1]) {
-    (true, true) => report_on_observations
-    (true, false) => report_on_first_part
-    (false, true) => "A,0,0,,,116.0100,,not_seen,,,occupy\n{report_on_observations.lines()[1]}"
-    (false, false) => return (ended, none)
-  }
-
-  (ended, "{report_header}{lines}\n")
-}
-
 test "whatever fails, a report is right for the files that it used, and changes nothing" {
   with_campaign(() => {
     (ended, right_report) = reporting.report_under_faults()
     expect if ended.exit_code is 0 | 3 { right_report == ended.stdout } else { ended.stdout == "" }
-  })
-}
-
-const earlier_report = "benchmark,height\nA,116.03\nZ,7\n"
-
-const evening_report = report_header + """
-  A,3,2,1.9700,116.0350,116.0100,0.0250,exceeds_tolerance,,,
-  B,2,2,0.0100,215.7200,215.7000,0.0200,ok,,,
-
-  """
-
-// There are two days' observations, and office/latest.csv is left from the evening before.
-fn with_evening(scene: fn()) {
-  with_campaign(() => {
-    observe("day1.csv", "A,40,-106,100.03\nB,40.25,-105.875,199.94\nA,40,-106,102\n")
-    observe("day2.csv", "A,40,-106,100.04\nB,40.25,-105.875,199.95\n")
-    write_file("office/latest.csv", earlier_report)
-    scene()
   })
 }
 
@@ -1542,11 +1320,6 @@ test "a report is saved where a link leads, and the link stays" {
     expect read_file("office/latest.csv") == evening_report
     expect file_details.link_target("link.csv") == "office/latest.csv".bytes
   })
-}
-
-fn expect_office_as_it_was() {
-  expect io.list_names("office") == ["latest.csv"]
-  expect read_file("office/latest.csv") == earlier_report
 }
 
 test "a grid module that keeps failing leaves the earlier report, and saves no other" {
