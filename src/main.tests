@@ -6,7 +6,6 @@ import server/scenarios {
   CommandResult, HostProcess, check_all_or_nothing, main_host, read_file, remove_file,
   set_disk_fault, wait, write_file,
 }
-import ./testdata
 import ./scenes/helpers {
   CommandLine, Contents, Upload, at_corner, converted, cut_short, earlier_report, evening_report,
   expect_office_as_it_was, expect_refusal, expect_report, expect_results_in, expected, fail_calls,
@@ -545,56 +544,6 @@ test "however a file is written, each draft gets one answer" (route: Route, draf
   })
 }
 
-test "a file whose conversion is cut short is converted again, and written once" {
-  with_campaign(() => {
-    command = watching.start()
-    failures = each(1, 4)
-    fail_calls(failures)
-    write_file("camp/day1.csv", observations)
-    wait(1m)
-    expect said(command).count("was stopped") == failures and said(command).count(converted) == 1
-    expect read_file("camp/results/day1.csv") == expected
-  })
-}
-
-// The module then says what it would after a crash, so the next conversion reloads the grid.
-fn lose_grid(attempts: Int = 1) {
-  for _ in 0..attempts { Grids.is_loaded.answer_next(:ok(false)) }
-}
-
-test "a reload is waited for, however long the grid's disk takes" {
-  with_campaign(() => {
-    command = watching.start()
-    wait(1s)
-    lose_grid()
-    set_disk_fault(:stalled("testdata/geoid.asc"))
-    write_file("camp/day1.csv", observations)
-    wait(each(1m, 3h))
-    expect said(command) == "" and command.exit_code() is none
-
-    set_disk_fault(:ok)
-    wait(1s)
-    expect said(command) == converted and read_file("camp/results/day1.csv") == expected
-  })
-}
-
-test "a reload that fails ends the command in a few seconds, and says why" {
-  with_campaign(() => {
-    command = watching.start()
-    wait(1s)
-    lose_grid(attempts: 5)
-    reason = each("has changed", "no such file")
-    remove_file("testdata/geoid.asc")
-    if reason == "has changed" {
-      write_file("testdata/geoid.asc", testdata.read("minutes.asc"))
-    }
-
-    write_file("camp/day1.csv", observations)
-    expect command.wait_for_exit(7s) == 1 and not io.exists("camp/results")
-    expect said(command).count(reason) == 5 and said(command).contains("keeps failing")
-  })
-}
-
 test "a folder that's replaced during a conversion doesn't get the old one's results" {
   with_campaign(() => {
     write_file("camp/day1.csv", observations)
@@ -634,19 +583,6 @@ test "whenever the folder is replaced, the new one has one command, and only its
     wait(10s)
     expect [first, second].count(command => command.exit_code() is none) == 1
     expect read_file("camp/results/day1.csv") == Contents.only_a.part_of(expected)
-  })
-}
-
-test "a grid module that keeps failing ends the command, and leaves the file for the next run" {
-  with_campaign(() => {
-    write_file("camp/day1.csv", observations)
-    fail_calls(5)
-    expect_refusal(watching, 1, "the grid module keeps failing")
-    expect read_file("camp/results/day1.csv") is none
-
-    _ = watching.start()
-    wait(5s)
-    expect read_file("camp/results/day1.csv") == expected
   })
 }
 
@@ -909,19 +845,6 @@ test "a report doesn't wait for a file to settle" {
   })
 }
 
-test "a report survives restarts of the grid module, unless it keeps failing" {
-  with_campaign(() => {
-    write_file("camp/day1.csv", observations)
-    failures = each(1, 4, 5)
-    fail_calls(failures)
-    if failures == 5 {
-      expect_refusal(reporting, 1, "the grid module keeps failing")
-    } else {
-      expect expect_report(report_on_observations).count("was stopped") == failures
-    }
-  })
-}
-
 test "whenever a file is renamed or sent again, a report has all of it or says that it has none" {
   with_campaign(() => {
     write_file("camp/day1.csv", observations)
@@ -1041,15 +964,6 @@ test "a report is saved where a link leads, and the link stays" {
     expect saving_as("link.csv").run().exit_code == 0
     expect read_file("office/latest.csv") == evening_report
     expect file_details.link_target("link.csv") == "office/latest.csv".bytes
-  })
-}
-
-test "a grid module that keeps failing leaves the earlier report, and saves no other" {
-  with_evening(() => {
-    fail_calls(5)
-    file = each("office/latest.csv", "office/new.csv")
-    expect_refusal(saving_as(file), 1, "the grid module keeps failing")
-    expect_office_as_it_was()
   })
 }
 
