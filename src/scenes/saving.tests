@@ -1,17 +1,26 @@
-// These tests run the real main and the real Rust module, with a simulated disk and clock.
+// With --output, a report is saved whole or not at all, and never where it would do harm.
 import file_details
 import io
 import server/scenarios {
   CommandResult, check_all_or_nothing, main_host, read_file, remove_file, set_disk_fault, wait,
   write_file,
 }
-import ./scenes/helpers {
+import ./helpers {
   CommandLine, earlier_report, evening_report, expect_office_as_it_was, expect_refusal, expected,
   first_part, observations, observe, report_header, report_on_first_part, reporting, said,
   saving_as, watching, with_campaign, with_evening,
 }
 
 with scenarios
+
+fn expect_not_saved(file: Str, reason: Str) {
+  ended = saving_as(file).run()
+  message = ended.stderr.lines().last() else panic("there's no message")
+  expect message.starts_with("heights: \"{file}\": the report can't be saved: ")
+  expect message.contains(reason) and ended.exit_code == 1 and ended.stdout == ""
+}
+
+fn campaign_entries() -> List<io.Entry> { io.list("camp") + io.list("camp/results") }
 
 test "a report is saved in place of being printed, with the same messages and exit code" {
   with_evening(() => {
@@ -48,13 +57,6 @@ test "a report is saved where a link leads, and the link stays" {
   })
 }
 
-fn expect_not_saved(file: Str, reason: Str) {
-  ended = saving_as(file).run()
-  message = ended.stderr.lines().last() else panic("there's no message")
-  expect message.starts_with("heights: \"{file}\": the report can't be saved: ")
-  expect message.contains(reason) and ended.exit_code == 1 and ended.stdout == ""
-}
-
 test "a report that can't be saved says why, even if it also left a file out" {
   with_evening(() => {
     if each(false, true) { observe("day3.csv", "") }
@@ -72,8 +74,6 @@ test "a report that can't be saved says why, even if it also left a file out" {
     expect_office_as_it_was()
   })
 }
-
-fn campaign_entries() -> List<io.Entry> { io.list("camp") + io.list("camp/results") }
 
 test "a report isn't saved in the campaign folder, however it's named" {
   with_evening(() => {
