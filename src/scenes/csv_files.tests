@@ -64,6 +64,10 @@ test "an empty published file is refused for its header" {
   expect_published_refused("", "it has no benchmark column")
 }
 
+test "a benchmark that's published twice is refused, even with the same height" {
+  expect_published_refused("benchmark,height\nA,116.01\nB,215.7\nA ,116.01\n", "listed twice")
+}
+
 const with_dittos = """
   benchmark,notes,latitude,longitude,ellipsoidal_height
   C,brass disk,40.5,-105.5,300

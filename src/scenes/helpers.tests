@@ -110,7 +110,7 @@ pub fn expect_nothing_converted(line: CommandLine, message: Str) {
   command = line.start()
   wait(5s)
   expect not io.exists("camp/results")
-  expect command.exit_code() == 1 and said(command).contains(message)
+  expect command.exit_code() == 1 and said(command).contains(message) and command.stdout() == ""
 }
 
 pub const report_header = "benchmark,occupations,kept,spread,leveled_height,published_height,"

@@ -144,6 +144,24 @@ test "a report counts a row once, however it's copied or spelled" {
   })
 }
 
+test "a report goes by each name as it's written, and never compares positions" {
+  with_campaign(() => {
+    write_file(
+      "camp/published.csv",
+      "\u{feff}note,Benchmark,note, HEIGHT\r\n,,,\r\nx,\u{a0}A\u{a0},y,116.01\r\n\r\n,B,,116\r\n",
+    )
+    observe("day1.csv", "A,40,-106,100\nB,40.000000004,-106,100\n=1+1,40,-106,50\na,40,-106,100\n")
+    observe("day2.csv", "A,41,-106,101.91\nB,40,-106,100\n")
+    messages = expect_report("""
+      =1+1,1,1,,66.0000,,,unpublished,,,occupy
+      A,2,2,0.0100,116.0050,116.0100,-0.0050,ok,,,
+      B,2,2,0.0000,116.0000,116.0000,0.0000,ok,,,
+      a,1,1,,116.0000,,,unpublished,,,occupy
+      """)
+    expect messages == ""
+  })
+}
+
 test "a report rounds the halves of a height and of the bias up" {
   with_campaign(() => {
     publish("A,0\nB,116.0003\nC,115.9811\nD,116.0212\n")

@@ -85,6 +85,7 @@ test "a report isn't saved in the campaign folder, however it's named" {
     before = campaign_entries()
     file = each(
       "camp/report.csv",
+      "camp/report.txt",
       "camp/.report.txt",
       "camp/day1.csv",
       "camp/published.csv",
