@@ -5,10 +5,10 @@ import csv
 import os
 import random
 import signal
-import subprocess
-import time
 from fractions import Fraction
 from functools import cache
+
+from helpers import Run, command_line, cpu_ticks
 
 ROWS, COLUMNS, OBSERVATIONS = 2041, 4201, 300_000
 SOUTH, WEST, NODES_PER_DEGREE = 24, 230, 60
@@ -71,51 +71,19 @@ def write_inputs(points):
             print(*cells, sep=",", file=observations)
 
 
-def only_child(pid):
-    return int(subprocess.check_output(["pgrep", "-P", str(pid)]))
+def convert_through_crashes():
+    with Run(command_line()) as run:
+        run.wait_for(lambda: "watching" in run.log())
+        after_loading = cpu_ticks(run.module())
+        os.kill(run.wait_for_busy_module(after_loading + 3), signal.SIGKILL)
 
+        run.wait_for(lambda: "attempt 1 of 5 was stopped" in run.log())
+        os.kill(run.wait_for_busy_module(3), signal.SIGKILL)
+        run.wait_for(lambda: ": converted" in run.log())
+        assert "attempt 2 of 5 was stopped" in run.log(), run.log()
+        assert run.module()  # The conversion needed a new one to finish.
 
-def has_module(pid):
-    return subprocess.getoutput(f"pgrep -P {only_child(pid)}") != ""
-
-
-def cpu_ticks(pid):
-    with open(f"/proc/{pid}/stat") as stat:
-        return sum(map(int, stat.read().rsplit(")", 1)[1].split()[11:13]))
-
-
-def wait_for(condition):
-    deadline = time.monotonic() + 120
-    while not condition():
-        assert time.monotonic() < deadline, log()
-        time.sleep(0.005)
-
-
-def log():
-    with open("log") as file:
-        return file.read()
-
-
-def run_with_crashes():
-    arguments = "--grid geoid.asc --published published.csv --tolerance 0.02 camp".split()
-    program = subprocess.Popen([os.environ["PROGRAM"], *arguments], stderr=open("log", "w"))
-    try:
-        wait_for(lambda: "watching" in log())
-        module = only_child(only_child(program.pid))
-        idle = cpu_ticks(module)
-        wait_for(lambda: cpu_ticks(module) >= idle + 3)
-        os.kill(module, signal.SIGKILL)
-
-        wait_for(lambda: "attempt 1 of 5 was stopped" in log() and has_module(program.pid))
-        module = only_child(only_child(program.pid))
-        wait_for(lambda: cpu_ticks(module) >= 3)
-        os.kill(module, signal.SIGKILL)
-        wait_for(lambda: ": converted" in log())
-        assert "attempt 2 of 5 was stopped" in log(), log()
-        only_child(only_child(program.pid))  # The conversion needed a new module to finish.
-    finally:
-        program.terminate()
-        program.wait()
+    assert run.log().count(": converted") == 1, run.log()
 
 
 random.seed(1)
@@ -130,9 +98,9 @@ points = [
     for index in range(OBSERVATIONS)
 ]
 write_inputs(points)
-run_with_crashes()
+convert_through_crashes()
 
-assert os.listdir("camp/results") == ["all.csv"] and log().count(": converted") == 1, log()
+assert os.listdir("camp/results") == ["all.csv"]
 with open("camp/results/all.csv") as results:
     for point, row in zip(points, list(csv.reader(results))[1:], strict=True):
         assert row == expected_row(*point), (row, expected_row(*point))

@@ -6,6 +6,8 @@ import random
 import subprocess
 from decimal import ROUND_HALF_UP, Decimal
 
+from helpers import command_line
+
 MARK, UNIT = Decimal("-88.8888"), Decimal("0.0001")
 ROWS, COLUMNS = 3, 4
 
@@ -40,9 +42,7 @@ def write_grid(nodes):
 
 def check(nodes):
     marked_lines = write_grid(nodes)
-    arguments = "--grid geoid.asc --published published.csv --tolerance 0.02 camp".split()
-    command = [os.environ["PROGRAM"], *arguments]
-    with subprocess.Popen(command, stderr=subprocess.PIPE, text=True) as program:
+    with subprocess.Popen(command_line(), stderr=subprocess.PIPE, text=True) as program:
         try:
             said = program.stderr.readline()
             if marked_lines:

@@ -4,10 +4,11 @@ watching and in a report. A lease on a file holds up whoever opens it, and shows
 import fcntl
 import os
 import signal
-import subprocess
 import time
 from concurrent.futures import ProcessPoolExecutor
 from pathlib import Path
+
+from helpers import Run, command_line
 
 DELAY = 20  # In seconds. The runtime gives a call that doesn't ask for longer only 10.
 OBSERVATIONS = "benchmark,latitude,longitude,ellipsoidal_height\nA,40.5,-105.5,100\n"
@@ -23,50 +24,25 @@ def lease(path):
     return file
 
 
-def only_child(pid):
-    return int(subprocess.check_output(["pgrep", "-P", str(pid)]))
+def rows(text):
+    return text.splitlines()[1:]
 
 
-class Run:
+class HeldRun(Run):
     """The command, in a folder of its own, held up just as it's about to read its first file."""
 
     def __init__(self, name, options):
-        self.folder = Path(name)
-        (self.folder / "camp").mkdir(parents=True)
-        self.grid = self.folder / "geoid.asc"
+        folder = Path(name)
+        (folder / "camp").mkdir(parents=True)
+        self.grid = folder / "geoid.asc"
         self.grid.write_text("40 254 1 1 2 2 1\n-16 -17\n-18 -19\n")
-        (self.folder / "published.csv").write_text("benchmark,height\nA,117.49\n")
-        (self.folder / "camp/day1.csv").write_text(OBSERVATIONS)
-        self.first_file = lease(self.folder / "camp/day1.csv")
-
-        arguments = f"--grid geoid.asc --published published.csv --tolerance 0.02 {options} camp"
-        self.program = subprocess.Popen(
-            [os.environ["PROGRAM"], *arguments.split()],
-            cwd=self.folder,
-            stdout=open(self.folder / "report", "w"),
-            stderr=open(self.folder / "log", "w"),
-        )
-
-    def log(self):
-        return (self.folder / "log").read_text()
-
-    def lines(self, name):
-        return (self.folder / name).read_text().splitlines()[1:]
-
-    def wait_for(self, condition):
-        deadline = time.monotonic() + 120
-        while not condition():
-            assert time.monotonic() < deadline and self.program.poll() is None, self.log()
-            time.sleep(0.05)
+        (folder / "published.csv").write_text("benchmark,height\nA,117.49\n")
+        (folder / "camp/day1.csv").write_text(OBSERVATIONS)
+        self.first_file = lease(folder / "camp/day1.csv")
+        super().__init__(command_line(*options.split()), folder)
 
     def wait_for_open(self, leased):
         self.wait_for(lambda: fcntl.fcntl(leased, fcntl.F_GETLEASE) != fcntl.F_WRLCK)
-
-    def restarter(self):
-        return only_child(self.program.pid)
-
-    def module(self):
-        return only_child(self.restarter())
 
     def pause(self, pid):
         """On a busy machine, a thread may go on working for a while after the signal is sent."""
@@ -109,21 +85,18 @@ def second_crash(run):
 
 
 def check(delay, options):
-    run = Run(delay.__name__ + options, options)
-    try:
+    with HeldRun(delay.__name__ + options, options) as run:
         run.wait_for_open(run.first_file)
         delay(run)
         if options == "--report":
-            assert run.program.wait(120) == 0 and run.lines("report") == [REPORTED], run.log()
+            assert run.program.wait(120) == 0 and rows(run.printed()) == [REPORTED], run.log()
         else:
             run.wait_for(lambda: ": converted" in run.log())
             (run.folder / "camp/day2.csv").write_text(OBSERVATIONS)
             run.wait_for(lambda: 'day2.csv": converted' in run.log())
             assert run.log().count(": converted") == 2, run.log()
             for name in ["day1.csv", "day2.csv"]:
-                assert run.lines(f"camp/results/{name}") == [RESULT]
-    finally:
-        run.program.kill()
+                assert rows((run.folder / "camp/results" / name).read_text()) == [RESULT]
 
 
 if __name__ == "__main__":
