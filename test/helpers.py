@@ -1,8 +1,17 @@
 """What the Python scripts share: ways to run $PROGRAM, wait for it and find its processes."""
 import os
+import re
 import subprocess
 import time
 from pathlib import Path
+
+# In a development build, the runtime warns of a task that computes for long, and lists its callers.
+HELD_CORE_WARNING = re.compile(
+    r"^A task has held its core for \d+ ms, .*\n"
+    r"(  .+ \(\S+:\d+\)\n|in a task whose parent is at\n)*"
+    r"(It kept that core for \d+ ms in all\.\n)?",
+    re.MULTILINE,
+)
 
 
 def command_line(*options, campaign="camp"):
@@ -42,7 +51,8 @@ class Run:
         return (self.folder / "printed").read_bytes().decode()
 
     def log(self):
-        return (self.folder / "log").read_text()
+        """Returns all that's on standard error, except that one warning."""
+        return HELD_CORE_WARNING.sub("", (self.folder / "log").read_text())
 
     def has_ended(self):
         return self.program.poll() is not None
