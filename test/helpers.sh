@@ -28,6 +28,14 @@ expect_stop() {
   test $status = 1
 }
 
+# report ARGUMENT...
+report() {
+  "$PROGRAM" --grid geoid.asc --published published.csv --tolerance 0.02 --report "$@"
+}
+
+# Each name that a report has to leave alone, with the times that it and its contents last changed.
+snapshot() { find camp geoid.asc published.csv -printf '%p %s %T@ %C@\n' | sort; }
+
 observations() { printf 'benchmark,latitude,longitude,ellipsoidal_height\nA,40.5,-105.5,100\n'; }
 
 # expect_converted NAME

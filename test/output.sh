@@ -2,10 +2,6 @@
 # Has $PROGRAM save its report on a real disk, under names that a simulated one doesn't have.
 . "$(dirname "$0")/helpers.sh"
 
-report() {
-  "$PROGRAM" --grid geoid.asc --published published.csv --tolerance 0.02 --report "$@"
-}
-
 # expect_not_saved FILE REASON [CAMPAIGN]
 expect_not_saved() {
   status=0
@@ -14,9 +10,6 @@ expect_not_saved() {
   test ! -s printed
   grep -q "$1.*can't be saved.*$2" messages
 }
-
-# Each name, with the times that it and its contents last changed.
-snapshot() { find camp geoid.asc published.csv -printf '%p %s %T@ %C@\n' | sort; }
 
 mkdir camp office
 observations > camp/day1.csv

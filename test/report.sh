@@ -2,20 +2,13 @@
 # Has $PROGRAM report on a real folder, alone and while another copy is watching it.
 . "$(dirname "$0")/helpers.sh"
 
-report() {
-  "$PROGRAM" --grid geoid.asc --published published.csv --tolerance 0.02 --report camp 2> messages
-}
-
 # expect_report CODE LINE: it exits with this code, and has this line below its header.
 expect_report() {
   status=0
-  report > report.csv || status=$?
+  report camp > report.csv 2> messages || status=$?
   test $status = "$1"
   test "$(tail -n +2 report.csv)" = "$2"
 }
-
-# Each name, with the times that it and its contents last changed.
-snapshot() { find camp -printf '%p %s %T@ %C@\n' | sort; }
 
 once=A,1,1,,117.5000,117.4900,0.0100,ok,,,occupy
 twice=A,2,2,0.0100,117.5050,117.4900,0.0150,ok,,,
@@ -44,7 +37,7 @@ expect_report 0 $twice
 
 # A report that's lost doesn't pass for a success.
 status=0
-report > /dev/full || status=$?
+report camp > /dev/full 2> messages || status=$?
 test $status = 1
 
 observations | sed s/100/100.02/ > outside.csv
