@@ -178,7 +178,7 @@ pub fn Upload.begin(self) -> io.File {
   }
 }
 
-// A fake can't kill the Rust module, which test/run.sh does. But a wrong answer from it ends the
+// A fake can't kill the Rust module, which test/reload.sh does. But a wrong answer from it ends the
 // call in the same way, with a panic.
 pub fn fail_calls(count: Int) {
   sim.allow_panics(count)

@@ -1,5 +1,5 @@
 #!/bin/sh
-# Tests the built program, $PROGRAM, with real files and processes. It runs in an empty folder.
+# Kills $PROGRAM's grid module between files. It reloads the same grid, or stops if it can't.
 . "$(dirname "$0")/helpers.sh"
 
 # Blank lines make the grid long, so that a checksum of just one part of it would show.
@@ -12,21 +12,6 @@ observations > camp/early.csv
 start
 expect_converted early.csv
 
-# A file is left alone for as long as it's open, while those that are moved or linked in go ahead.
-exec 3> camp/open.csv
-observations >&3
-ln -s open.csv camp/alias.csv
-observations > moved && mv moved camp/moved.csv
-observations > linked && ln linked camp/linked.csv
-mkfifo camp/pipe.csv
-expect_converted moved.csv
-expect_converted linked.csv
-test ! -e camp/results/open.csv
-test ! -e camp/results/alias.csv
-exec 3>&-
-expect_converted open.csv
-expect_converted alias.csv
-
 # The program has a child that starts the grid module's process, and starts it again after a crash.
 grid_module() { pgrep -P "$(pgrep -P $heights)"; }
 
@@ -34,13 +19,6 @@ grid_module() { pgrep -P "$(pgrep -P $heights)"; }
 kill -KILL "$(grid_module)"
 observations > camp/after.csv
 expect_converted after.csv
-
-# Touching a file counts as a change, so its removed results are written again. With -h, touch
-# only sets the time, and doesn't open it.
-rm camp/results/early.csv
-: > log
-touch -h camp/early.csv
-expect_converted early.csv
 
 # expect_one_grid NAME EDIT: the run keeps to its grid, though sed edits the file.
 expect_one_grid() {
@@ -74,6 +52,3 @@ grep -q 'a pipe' log
 mv original.asc geoid.asc
 start
 expect_converted piped.csv
-
-mv camp elsewhere
-expect_stop 'no such file or folder'
