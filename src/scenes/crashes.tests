@@ -32,7 +32,11 @@ test "a grid module that keeps failing ends the command, and leaves the file for
   with_campaign(() => {
     write_file("camp/day1.csv", observations)
     fail_calls(5)
-    expect_refusal(watching, 1, "the grid module keeps failing")
+    expect_refusal(
+      watching,
+      1,
+      "\nheights: the grid module keeps failing, so day1.csv isn't converted\n",
+    )
     expect read_file("camp/results/day1.csv") is none
 
     _ = watching.start()

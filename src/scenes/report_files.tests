@@ -139,6 +139,23 @@ test "whenever a file is renamed or sent again, a report has all of it or says t
   })
 }
 
+test "a report leaves out a file that changes as it's read, and says so" {
+  with_campaign(() => {
+    observe("day1.csv", last_row)
+    write_file("camp/day2.csv", first_part)
+    (ended, _) = reporting.run_interrupted(() => write_file("camp/day1.csv", observations))
+    if ended.exit_code == 0 {
+      expect ended == CommandResult { stdout: "{report_header}{report_on_observations}\n" }
+    } else {
+      expect ended == CommandResult {
+        exit_code: 3,
+        stdout: "{report_header}{report_on_first_part}\n",
+        stderr: "\"day1.csv\": left out: \"camp/day1.csv\": it has changed since it was read\n",
+      }
+    }
+  })
+}
+
 test "whenever the folder is replaced, a report is on one campaign, or isn't printed" {
   with_campaign(() => {
     io.rename("camp/published.csv", "published.csv")

@@ -38,6 +38,16 @@ test "a command that can't start says why, and prints and saves nothing" {
   })
 }
 
+test "an input that's refused is named as the command line names it" {
+  with_campaign(() => {
+    write_file("empty.csv", "")
+    expect CommandLine { published: "empty.csv" }.run().stderr
+      == "heights: empty.csv: it has no benchmark column\n"
+    expect CommandLine { grid: "testdata/damaged/marked.asc" }.run().stderr
+      == "heights: testdata/damaged/marked.asc: \"line 3: a node has no data (-88.8888)\"\n"
+  })
+}
+
 test "a misspelled option is refused, and no report is saved" {
   with_evening(() => {
     file = each("office/latest.csv", "office/new.csv")

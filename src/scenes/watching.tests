@@ -152,7 +152,8 @@ test "of two copies that start together, one does the work" {
     wait(5s)
     expect copies.count(command => said(command) == converted) == 1
     expect copies.count(command => {
-      command.exit_code() == 1 and said(command).contains("another copy is using this folder")
+      command.exit_code() == 1
+        and said(command) == "heights: camp: another copy is using this folder\n"
     }) == 1
   })
 }
