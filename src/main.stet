@@ -15,6 +15,103 @@ import ./results { Reference }
 import ./runner
 import ./units { Height, Tolerance }
 
+// Converts satellite heights to leveled heights, for each file that lands in a campaign folder.
+data Options {
+  grid: cli.File,        // the geoid grid, in NGS's ASCII format
+  published: cli.File,   // the benchmarks' published heights, as CSV
+  tolerance: Tolerance,  // flag a difference that's larger than this
+  report: Bool,          // print one report on the whole campaign, and exit
+  output: cli.File?,     // with --report, save the report as this file, and don't print it
+  campaign: cli.File,    // the folder where observation files land
+}
+
+Options is cli.Cli {
+  grid as "--grid FILE"
+  published as "--published FILE"
+  tolerance as "--tolerance METRES"
+  report as "--report"
+  output as "--output FILE"
+  campaign as "CAMPAIGN"
+}
+
+fn main() -> u8 {
+  // A run never changes to another grid, or to other published heights.
+  claim Geoid.load.calls.size <= 1 and inputs.read_published.calls.size <= 1
+
+  options = cli.read<Options>("heights") catch e { return cli.report(e) }
+  if options.output is not none and not options.report {
+    return cli.report(cli.invalid("heights", "--output needs --report"))
+  }
+
+  run(options) catch e { io.report(1, "heights: {e}") }
+}
+
+fn run(options: Options) -> u8 {
+  // A report makes none of the calls that could change the folder, or keep another copy out.
+  claim if options.report {
+    io.Folder.open_to_edit never called
+      and io.Folder.lock never called
+      and io.Folder.make_folders never called
+      and io.Folder.subfolder never called
+      and io.Folder.save_new never called
+  }
+
+  // With --output, it goes to the file and not to standard output.
+  claim if options.output is not none { io.write_stdout never called }
+  claim if options.report and options.output is not none and succeeds and result is 0 | 3 {
+    io.save_with returned _
+  }
+
+  folder = options.campaign.path()
+  if options.report { return run_in(io.Folder.open_to_read(folder), options) }
+
+  // A second copy might have another grid or tolerance, and the results would be a mix.
+  opened = io.Folder.open_to_edit(folder)
+  _lock = opened.lock(0s) catch io.Error { reason: :busy, .. } {
+    return io.report(1, "heights: {options.campaign}: another copy is using this folder")
+  }
+
+  run_in(opened, options)
+}
+
+fn run_in(take opened: io.Folder, options: Options) -> u8 {
+  folder = options.campaign.path()
+  published_file = options.published.path()
+  published = inputs.read_published(io.read(published_file)) catch Mistake(mistake) {
+    return io.report(1, "heights: {options.published}: {mistake}")
+  }
+
+  geoid = Geoid.load(options.grid.path()) catch e {
+    match e {
+      io.Error(failed) => fail failed  // It names the grid already.
+      else => return io.report(1, "heights: {options.grid}: {e}")
+    }
+  }
+
+  reference = Reference { geoid, published, tolerance: options.tolerance }
+  published_names = names_of(published_file, folder)
+  campaign = Campaign { folder, opened, published_names, reference }
+  output = options.output.map(file => {
+    Output {
+      file: file.path(),
+      campaign: folder,
+      grid: options.grid.path(),
+      published: published_file,
+    }
+  })
+
+  {
+    if options.report { return reporter.run(campaign, output) }
+    runner.run(campaign)
+  } catch GridLost(lost) {
+    return io.report(1, "heights: the grid module keeps failing, so {lost.name} isn't converted")
+  }
+
+  0
+}
+
+// The rest of this file is claims about a whole run, which have to be in the same file as main.
+
 // `save_new` only writes a whole file under a free name, so nothing is ever replaced or removed,
 // except by `save_with`.
 claim never uses files except [
@@ -98,99 +195,4 @@ spec fn was_read(published: Map<Text, Height>, file: cli.File) -> Bool {
 
 spec fn was_loaded(geoid: Geoid, file: cli.File) -> Bool {
   any Geoid.load(path) returned loaded { path == file.path() and identical(loaded, geoid) }
-}
-
-// Converts satellite heights to leveled heights, for each file that lands in a campaign folder.
-data Options {
-  grid: cli.File,        // the geoid grid, in NGS's ASCII format
-  published: cli.File,   // the benchmarks' published heights, as CSV
-  tolerance: Tolerance,  // flag a difference that's larger than this
-  report: Bool,          // print one report on the whole campaign, and exit
-  output: cli.File?,     // with --report, save the report as this file, and don't print it
-  campaign: cli.File,    // the folder where observation files land
-}
-
-Options is cli.Cli {
-  grid as "--grid FILE"
-  published as "--published FILE"
-  tolerance as "--tolerance METRES"
-  report as "--report"
-  output as "--output FILE"
-  campaign as "CAMPAIGN"
-}
-
-fn run(options: Options) -> u8 {
-  // A report makes none of the calls that could change the folder, or keep another copy out.
-  claim if options.report {
-    io.Folder.open_to_edit never called
-      and io.Folder.lock never called
-      and io.Folder.make_folders never called
-      and io.Folder.subfolder never called
-      and io.Folder.save_new never called
-  }
-
-  // With --output, it goes to the file and not to standard output.
-  claim if options.output is not none { io.write_stdout never called }
-  claim if options.report and options.output is not none and succeeds and result is 0 | 3 {
-    io.save_with returned _
-  }
-
-  folder = options.campaign.path()
-  if options.report { return run_in(io.Folder.open_to_read(folder), options) }
-
-  // A second copy might have another grid or tolerance, and the results would be a mix.
-  opened = io.Folder.open_to_edit(folder)
-  _lock = opened.lock(0s) catch io.Error { reason: :busy, .. } {
-    return io.report(1, "heights: {options.campaign}: another copy is using this folder")
-  }
-
-  run_in(opened, options)
-}
-
-fn run_in(take opened: io.Folder, options: Options) -> u8 {
-  folder = options.campaign.path()
-  published_file = options.published.path()
-  published = inputs.read_published(io.read(published_file)) catch Mistake(mistake) {
-    return io.report(1, "heights: {options.published}: {mistake}")
-  }
-
-  geoid = Geoid.load(options.grid.path()) catch e {
-    match e {
-      io.Error(failed) => fail failed  // It names the grid already.
-      else => return io.report(1, "heights: {options.grid}: {e}")
-    }
-  }
-
-  reference = Reference { geoid, published, tolerance: options.tolerance }
-  published_names = names_of(published_file, folder)
-  campaign = Campaign { folder, opened, published_names, reference }
-  output = options.output.map(file => {
-    Output {
-      file: file.path(),
-      campaign: folder,
-      grid: options.grid.path(),
-      published: published_file,
-    }
-  })
-
-  {
-    if options.report { return reporter.run(campaign, output) }
-    runner.run(campaign)
-  } catch GridLost(lost) {
-    return io.report(1, "heights: the grid module keeps failing, so {lost.name} isn't converted")
-  }
-
-  0
-}
-
-fn main() -> u8 {
-  // A run never changes to another grid, or to other published heights.
-  claim Geoid.load.calls.size <= 1 and inputs.read_published.calls.size <= 1
-
-  options = cli.read<Options>("heights") catch e { return cli.report(e) }
-  if options.output is not none and not options.report {
-    return cli.report(cli.invalid("heights", "--output needs --report"))
-  }
-
-  run(options) catch e { io.report(1, "heights: {e}") }
 }
