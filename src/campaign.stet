@@ -28,6 +28,10 @@ pub type Outcome =
 // The grid module failed at every attempt to convert this file, as it does if it can't reload.
 pub data GridLost { name: Text }
 
+pub GridLost is Shown {
+  fn text(self) -> LogLine { "the grid module keeps failing, so {@name} isn't converted" }
+}
+
 pub data StillOpen {}
 
 pub StillOpen is Shown {

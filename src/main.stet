@@ -4,7 +4,7 @@
 import cli
 import file_details
 import io
-import ./campaign { Campaign, GridLost, names_of }
+import ./campaign { Campaign, names_of }
 import ./geoid { Geoid }
 import ./grid { Grids }
 import ./grid_file
@@ -62,52 +62,62 @@ fn run(options: Options) -> u8 {
     io.save_with returned _
   }
 
-  folder = options.campaign.path()
-  if options.report { return run_in(io.Folder.open_to_read(folder), options) }
-
-  // A second copy might have another grid or tolerance, and the results would be a mix.
-  opened = io.Folder.open_to_edit(folder)
-  _lock = opened.lock(0s) catch io.Error { reason: :busy, .. } {
-    return io.report(1, "heights: {options.campaign}: another copy is using this folder")
-  }
-
-  run_in(opened, options)
+  if options.report { report(options) } else { watch(options) }
 }
 
-fn run_in(take opened: io.Folder, options: Options) -> u8 {
-  folder = options.campaign.path()
-  published_file = options.published.path()
-  published = inputs.read_published(io.read(published_file)) catch Mistake(mistake) {
-    return io.report(1, "heights: {options.published}: {mistake}")
+fn watch(options: Options) -> u8 {
+  // A second copy might have another grid or tolerance, and the results would be a mix.
+  opened = io.Folder.open_to_edit(options.campaign.path())
+  _lock = opened.lock(0s) catch io.Error { reason: :busy, .. } {
+    fail Unusable { input: options.campaign, reason: "another copy is using this folder" }
   }
 
-  geoid = Geoid.load(options.grid.path()) catch e {
-    match e {
-      io.Error(failed) => fail failed  // It names the grid already.
-      else => return io.report(1, "heights: {options.grid}: {e}")
-    }
-  }
+  runner.run(load_campaign(opened, options))
+  0
+}
 
-  reference = Reference { geoid, published, tolerance: options.tolerance }
-  published_names = names_of(published_file, folder)
-  campaign = Campaign { folder, opened, published_names, reference }
+fn report(options: Options) -> u8 {
+  campaign = load_campaign(io.Folder.open_to_read(options.campaign.path()), options)
   output = options.output.map(file => {
     Output {
       file: file.path(),
-      campaign: folder,
+      campaign: options.campaign.path(),
       grid: options.grid.path(),
-      published: published_file,
+      published: options.published.path(),
     }
   })
 
-  {
-    if options.report { return reporter.run(campaign, output) }
-    runner.run(campaign)
-  } catch GridLost(lost) {
-    return io.report(1, "heights: the grid module keeps failing, so {lost.name} isn't converted")
-  }
+  reporter.run(campaign, output)
+}
 
-  0
+fn load_campaign(take opened: io.Folder, options: Options) -> Campaign {
+  published = load_published(options.published)
+  reference = Reference { geoid: load_geoid(options.grid), published, tolerance: options.tolerance }
+  folder = options.campaign.path()
+  published_names = names_of(options.published.path(), folder)
+  Campaign { folder, opened, published_names, reference }
+}
+
+fn load_published(file: cli.File) -> Map<Text, Height> {
+  inputs.read_published(io.read(file.path())) catch Mistake(mistake) {
+    fail Unusable { input: file, reason: mistake.message }
+  }
+}
+
+fn load_geoid(file: cli.File) -> Geoid {
+  Geoid.load(file.path()) catch e {
+    match e {
+      io.Error(failed) => fail failed  // It names the grid already.
+      else => fail Unusable { input: file, reason: "{e}" }
+    }
+  }
+}
+
+// Why a file or a folder that the command line names can't be used.
+data Unusable { input: cli.File, reason: LogLine }
+
+Unusable is Shown {
+  fn text(self) -> LogLine { "{@input}: {@reason}" }
 }
 
 // The rest of this file is claims about a whole run, which have to be in the same file as main.
@@ -156,7 +166,7 @@ spec fn was_not(path: Path, input: cli.File) -> Bool {
 // Nothing else is saved but results, which `Campaign.process` has its own claims about.
 claim never uses io.Folder.save_new except [Campaign.process]
 
-// There's no other way to load a grid than the one call in `run_in`, and its reloads.
+// There's no other way to load a grid than the one call in `load_geoid`, and its reloads.
 claim never uses Grids.load except [grid_file.load]
 claim never uses grid_file.load except [Geoid.load, Geoid.reload_if_lost]
 
