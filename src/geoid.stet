@@ -1,42 +1,14 @@
 // The geoid's separation from the ellipsoid at any position that the grid covers.
+part grid_loading
+
+import file_details
+import io
 import reopen
 import ./cells { Bounds }
-import ./grid { Grid, Grids }
-import ./grid_file
+import ./grid { Grid, Grids, Reading }
 import ./units { Degrees, Longitude, Metres, Position, Separation }
 
 pub type Geoid { grid: Grid, file: Path, checksum: u64, pub readonly edges: Bounds }
-
-// If the Rust module crashes, its grid comes back empty, and calls panic until it's reloaded.
-pub fn Geoid.load(file: Path) -> Geoid {
-  // The Rust module is asked for one grid, from this file.
-  claim grid_file.load.calls.size <= 1
-  claim before grid_file.load(_, from, _) { from == file }
-
-  // The edges, which decide what's refused, are the ones that the Rust module reported.
-  claim if succeeds {
-    any Grids.edges(_) returned edges { edges == result.edges }
-  }
-
-  // So is the checksum, which a reload has to match.
-  claim if succeeds {
-    result.file == file
-      and any grid_file.load(_, _, _) returned checksum { checksum == result.checksum }
-  }
-
-  held = reopen.after_crash(() => Grid.new())
-  checksum = grid_file.load(held, file, none)
-  edges = held.edges()
-  Geoid { grid: held, file, checksum, edges }
-}
-
-// Reloads the grid if a crash has emptied it, however long that takes.
-pub fn Geoid.reload_if_lost(self) {
-  claim before grid_file.load(_, from, checksum) { from == @file and checksum == @checksum }
-
-  :ok(is_loaded) = @grid.is_loaded() else panic("the grid module didn't answer")
-  if not is_loaded { _ = grid_file.load(@grid, @file, @checksum) }
-}
 
 // Whether the position is on the grid, under any name for its longitude.
 pub spec fn Geoid.covers(self, position: Position) -> Bool {

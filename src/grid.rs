@@ -1,4 +1,5 @@
-//! Reads a geoid grid in NGS's ASCII format, and finds the four nodes around a point.
+//! Parses a geoid grid in NGS's ASCII format, and finds the four nodes around a point. It opens no
+//! file. Stet sends it the file's bytes, as grid_loading.stet describes.
 //!
 //! The first line has the latitude and longitude of the south-west node, the spacing of the rows
 //! and of the columns in degrees, the number of rows and of columns, and NGS's kind, which is 1.
@@ -36,17 +37,18 @@ pub struct Grid {
 }
 
 impl Grid {
-    pub fn new() -> Grid {
+    pub fn empty() -> Grid {
         Grid { nodes: RwLock::new(None) }
     }
 
-    pub fn is_loaded(&self) -> bool {
-        self.nodes.read().unwrap().is_some()
+    /// The runtime does the waiting, since it can't make this call until the module is running.
+    pub fn wait_for_module(&self) -> GridState {
+        if self.nodes.read().unwrap().is_some() { GridState::Loaded } else { GridState::Empty }
     }
 
-    pub fn load(
+    pub fn parse(
         &self,
-        checksum: Option<u64>,
+        reading: &Reading,
         next_piece: impl Fn() -> Result<Vec<u8>, Stopped>,
     ) -> Result<u64, Box<dyn Error>> {
         let mut bytes = Vec::new();
@@ -55,7 +57,7 @@ impl Grid {
         }
 
         let found = hash(&bytes);
-        if checksum.is_some_and(|expected| expected != found) {
+        if matches!(reading, Reading::Again { checksum } if *checksum != found) {
             return Err("the grid file has changed since the command started".into());
         }
 

@@ -1,21 +1,28 @@
-// The Rust module that reads the grid file and finds the nodes around a point. grid.rs answers the
-// port, in a process of its own.
+// The Rust module that parses the grid, holds it, and finds the nodes around a point. grid.rs
+// answers the port, in a process of its own. It opens no file: grid_loading.stet says how it's fed.
 import glue
 import ./cells { Bounds, Cell }
 import ./units { Position }
 
-// A grid that the Rust module holds. It's empty until it's loaded.
+// A grid that the Rust module holds.
 pub foreign type Grid
 
+// A grid is empty until a file is parsed into it, and again after a crash. `edges` and
+// `cell_around` then panic.
+pub type GridState = empty | loaded
+
+// A file that's read again has to have the checksum that it had the first time.
+pub type Reading = first | again(checksum: u64)
+
 pub port Grids {
-  Grid.new() -> Grid
+  Grid.empty() -> Grid
 
-  // This waits for the module to restart, where a call without `within` would give up after 10 s.
-  Grid.is_loaded(self) readonly within forever -> Bool
+  // Waits until the module is running, and says what it has of this grid. The other operations give
+  // up on a restart after 10 s, so call this first.
+  Grid.wait_for_module(self) readonly within forever -> GridState
 
-  // Reads a grid file's pieces, up to an empty one, and returns their checksum. It fails unless
-  // that's the one given, if any, so a reload can't bring in another grid halfway through the work.
-  Grid.load(self, checksum: u64?, next_piece: fn() -> List<u8> fails glue.Stopped) -> u64
+  // Parses a grid file's pieces, up to an empty one, and returns their checksum.
+  Grid.parse(self, reading: Reading, next_piece: fn() -> List<u8> fails glue.Stopped) -> u64
     fails glue.LibraryError
 
   // Where the outermost nodes are.

@@ -5,9 +5,9 @@ import ./testdata
 import ./units { Degrees, Latitude, Longitude }
 
 // The pieces are small, so that they split numbers.
-fn Grid.load_bytes(self, bytes: [u8], checksum: u64? = none) -> u64 {
+fn Grid.parse_bytes(self, bytes: [u8], reading: Reading = :first) -> u64 {
   var at = 0
-  @load(checksum, () => {
+  @parse(reading, () => {
     piece = copy bytes[at..].first_items(7)
     at += piece.size
     piece
@@ -15,8 +15,8 @@ fn Grid.load_bytes(self, bytes: [u8], checksum: u64? = none) -> u64 {
 }
 
 fn load(bytes: [u8]) -> Grid {
-  grid = Grid.new()
-  _ = grid.load_bytes(bytes)
+  grid = Grid.empty()
+  _ = grid.parse_bytes(bytes)
   grid
 }
 
@@ -145,12 +145,13 @@ test "a damaged grid is refused, with the reason" {
 }
 
 test "a grid isn't loaded under another's checksum" {
-  grid = Grid.new()
+  grid = Grid.empty()
   file = testdata.read("geoid.asc")
-  expect grid.load_bytes(file, Grid.new().load_bytes(testdata.read("minutes.asc"))) fails e
+  other_checksum = Grid.empty().parse_bytes(testdata.read("minutes.asc"))
+  expect grid.parse_bytes(file, :again(other_checksum)) fails e
     and e.message.contains("has changed")
-  expect grid.is_loaded() == :ok(false)
+  expect grid.wait_for_module() == :ok(:empty)
 
-  _ = grid.load_bytes(file, Grid.new().load_bytes(file))
-  expect grid.is_loaded() == :ok(true)
+  _ = grid.parse_bytes(file, :again(Grid.empty().parse_bytes(file)))
+  expect grid.wait_for_module() == :ok(:loaded)
 }

@@ -7,7 +7,6 @@ import io
 import ./campaign { Campaign, names_of }
 import ./geoid { Geoid }
 import ./grid { Grids }
-import ./grid_file
 import ./inputs { Mistake }
 import ./output { Output }
 import ./reporter
@@ -167,8 +166,8 @@ spec fn was_not(path: Path, input: cli.File) -> Bool {
 claim never uses io.Folder.save_new except [Campaign.process]
 
 // There's no other way to load a grid than the one call in `load_geoid`, and its reloads.
-claim never uses Grids.load except [grid_file.load]
-claim never uses grid_file.load except [Geoid.load, Geoid.reload_if_lost]
+claim never uses Grids.parse except [geoid.send_file]
+claim never uses geoid.send_file except [Geoid.load, Geoid.reload_if_lost]
 
 // Every file is converted with the tolerance, the published heights and the grid that the command
 // line names.

@@ -13,7 +13,7 @@ with scenarios
 
 // The module then says what it would after a crash, so the next conversion reloads the grid.
 fn lose_grid(attempts: Int = 1) {
-  for _ in 0..attempts { Grids.is_loaded.answer_next(:ok(false)) }
+  for _ in 0..attempts { Grids.wait_for_module.answer_next(:ok(:empty)) }
 }
 
 test "a file whose conversion is cut short is converted again, and written once" {
