@@ -1,20 +1,14 @@
 // A watcher and a report both go on when the grid module crashes, unless it keeps failing.
 import io
 import server/scenarios { read_file, remove_file, set_disk_fault, wait, write_file }
-import ../grid { Grids }
 import ../testdata
 import ./helpers {
   converted, expect_office_as_it_was, expect_refusal, expect_report, expected, fail_calls,
-  observations, report_on_observations, reporting, said, saving_as, watching, with_campaign,
-  with_evening,
+  lose_grid, observations, report_on_observations, reporting, said, saving_as, watching,
+  with_campaign, with_evening,
 }
 
 with scenarios
-
-// The module then says what it would after a crash, so the next conversion reloads the grid.
-fn lose_grid(attempts: Int = 1) {
-  for _ in 0..attempts { Grids.wait_for_module.answer_next(:ok(:empty)) }
-}
 
 test "a file whose conversion is cut short is converted again, and written once" {
   with_campaign(() => {

@@ -185,6 +185,11 @@ pub fn fail_calls(count: Int) {
   for _ in 0..count { Grids.cell_around.answer_next(none) }
 }
 
+// The module then says what it would after a crash, so the next conversion reloads the grid.
+pub fn lose_grid(attempts: Int = 1) {
+  for _ in 0..attempts { Grids.wait_for_module.answer_next(:ok(:empty)) }
+}
+
 // The crew puts the campaign away, and makes an empty folder for the next one.
 pub fn replace_folder() {
   io.rename("camp", "last-season")
@@ -231,6 +236,7 @@ pub fn CommandLine.run_interrupted<T: Owned>(
 pub fn CommandLine.report_under_faults(self) -> (CommandResult, Text?) {
   write_file("camp/day1.csv", first_part)
   observe("day2.csv", last_row)
+  if each(false, true) { lose_grid() }
   before = io.list("camp")
   ended = simulate(() => @run())
 

@@ -4,8 +4,8 @@ import server/scenarios {
   HostProcess, main_host, read_file, remove_file, set_disk_fault, wait, write_file,
 }
 import ./helpers {
-  CommandLine, Contents, converted, expect_results_in, expected, fail_calls, observations,
-  replace_folder, said, watching, with_campaign,
+  CommandLine, Contents, converted, expect_results_in, expected, fail_calls, lose_grid,
+  observations, replace_folder, said, watching, with_campaign,
 }
 
 with scenarios
@@ -126,6 +126,7 @@ test "results that didn't fit on the disk are written when there's room" {
 test "whatever fails, the results are whole, and are written once" {
   with_campaign(() => {
     write_file("camp/day1.csv", observations)
+    if each(false, true) { lose_grid() }
     first = simulate(() => {
       command = watching.start()
       wait(5s)
