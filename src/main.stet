@@ -11,7 +11,7 @@ import ./inputs { Mistake }
 import ./output { Output }
 import ./reporter
 import ./results { Reference }
-import ./runner
+import ./watcher
 import ./units { Height, Tolerance }
 
 // Converts satellite heights to leveled heights, for each file that lands in a campaign folder.
@@ -71,7 +71,7 @@ fn watch(options: Options) -> u8 {
     fail Unusable { input: options.campaign, reason: "another copy is using this folder" }
   }
 
-  runner.run(load_campaign(opened, options))
+  watcher.run(load_campaign(opened, options))
   0
 }
 

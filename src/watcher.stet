@@ -17,19 +17,19 @@ const settling_time = 2s
 const retry_delay = 1m
 
 // The watch isn't told of every way that the folder can go, such as `rmdir` while it's locked, or a
-// move of the folder above it. So the runner also looks for itself, at least this often.
+// move of the folder above it. So the watcher also looks for itself, at least this often.
 const folder_check_interval = 5s
 
-// Nor is it told of a write through a link's other name, or by another machine, so the runner looks
-// at every file this often. Nothing shows that such a writer is done, and a network folder may be
-// slow to show that it's going on, so a change that's found this way also takes this long to
+// Nor is it told of a write through a link's other name, or by another machine, so the watcher
+// looks at every file this often. Nothing shows that such a writer is done, and a network folder
+// may be slow to show that it's going on, so a change that's found this way also takes this long to
 // settle.
 const search_interval = 1m
 
 // When to look at a file next, how it looked last time, and how long it has to stay the same.
 type Waiting { due: MonotonicTime, seen: io.Stat? = none, quiet_time: Duration = settling_time }
 
-type Runner {
+type Watcher {
   campaign: read Campaign,
   waiting: Map<Text, Waiting> = Map(),
   // How each file looked when it was dealt with, so that a search can pass over it.
@@ -44,39 +44,39 @@ pub fn run(campaign: Campaign) {
 
   // The watch begins before the first listing, so that no file can arrive unseen between the two.
   var watch = file_watch.watch_tree_filtered(campaign.folder, [], is_subfolder)
-  var runner = Runner { campaign }
-  runner.notice_all()
+  var watcher = Watcher { campaign }
+  watcher.notice_all()
   Log.line("watching {campaign.folder.display()}")
 
   var next_search = Clock.monotonic() + search_interval
   while not tasks.is_canceled() {
     if has_gone(campaign.folder, folder) { fail io.error(campaign.folder, :missing) }
     if Clock.monotonic() >= next_search {
-      runner.search() catch e { Log.line("will look again in {search_interval}: {e}") }
+      watcher.search() catch e { Log.line("will look again in {search_interval}: {e}") }
       next_search = Clock.monotonic() + search_interval
     }
 
-    runner.visit_due_files()
+    watcher.visit_due_files()
 
-    idle_time = min(runner.idle_time(), folder_check_interval)
+    idle_time = min(watcher.idle_time(), folder_check_interval)
     changes = tasks.limit_waits(idle_time, () => watch.next_skipping(is_subfolder))
-    for change in changes else [] { runner.handle_change(change) }
+    for change in changes else [] { watcher.handle_change(change) }
   }
 }
 
 fn is_subfolder(_path: [u8], is_folder: Bool) -> Bool { is_folder }
 
-fn Runner.notice(edit self, name: Str) {
+fn Watcher.notice(edit self, name: Str) {
   _ = @handled.swap_remove(name)
   @waiting[name] = Waiting { due: Clock.monotonic() }
 }
 
-fn Runner.notice_all(edit self) {
+fn Watcher.notice_all(edit self) {
   for name in io.list_names(@campaign.folder) { @notice(name) }
 }
 
 // Has each file visited, in case it has changed without the watch being told.
-fn Runner.search(edit self) {
+fn Watcher.search(edit self) {
   names = Set.of(io.list_names(@campaign.folder))
   @handled.retain((name, _) => names.has(name))
   for name in names {
@@ -86,7 +86,7 @@ fn Runner.search(edit self) {
   }
 }
 
-fn Runner.handle_change(edit self, change: unix.Change) {
+fn Watcher.handle_change(edit self, change: unix.Change) {
   name = system.decode_file_name(change.name)
   match change.kind {
     :written => @unclosed.add(name)
@@ -104,12 +104,12 @@ fn Runner.handle_change(edit self, change: unix.Change) {
 }
 
 // Returns the time until the next file is due. It's never zero, or the watch wouldn't be read.
-fn Runner.idle_time(self) -> Duration {
+fn Watcher.idle_time(self) -> Duration {
   next = @waiting.map((_, waiting) => waiting.due).min() else return forever
   max(next - Clock.monotonic(), 1ms)
 }
 
-fn Runner.visit_due_files(edit self) {
+fn Watcher.visit_due_files(edit self) {
   now = Clock.monotonic()
   due = @waiting.entry_list().filter(entry => entry.value.due <= now)
   @waiting.retain((_, waiting) => waiting.due > now)
@@ -121,7 +121,7 @@ fn Runner.visit_due_files(edit self) {
   }
 }
 
-fn Runner.visit(edit self, name: Str, waiting: Waiting) {
+fn Watcher.visit(edit self, name: Str, waiting: Waiting) {
   stat = @campaign.stat_observation_file(name) else return
   if @handled.get(name) == stat { return }
 
