@@ -125,24 +125,31 @@ fn Watcher.visit(edit self, name: Str, waiting: Waiting) {
   stat = @campaign.stat_observation_file(name) else return
   if @handled.get(name) == stat { return }
 
+  match @convert_if_complete(name, stat, waiting) {
+    :handled => @handled[name] = stat
+    :wait(next) => @waiting[name] = next
+  }
+}
+
+// A file that's handled needs no more visits until it changes, even if it got no results.
+type Visit = handled | wait(Waiting)
+
+fn Watcher.convert_if_complete(self, name: Str, stat: io.Stat, waiting: Waiting) -> Visit {
   is_open = @campaign.is_open(name)
   if stat != waiting.seen or is_open == true {
-    @waiting[name] = Waiting { ..waiting, due: Clock.monotonic() + waiting.quiet_time, seen: stat }
-    return
+    return :wait(Waiting { ..waiting, due: Clock.monotonic() + waiting.quiet_time, seen: stat })
   }
 
   // Where the system can't say, the watch decides, and it'll report the close. But it also takes
   // one way of setting a file's time for a write, which no close follows, so the crew is told.
   if is_open is none and @unclosed.has(name) {
     Log.line("{name}: waiting for it to be closed. If it's complete, rename it")
-    @handled[name] = stat
-    return
+    return :handled
   }
 
   outcome = @campaign.process(name, stat) catch Mistake(mistake) {
     Log.line("{name}: not converted: {mistake}")
-    @handled[name] = stat
-    return
+    return :handled
   }
 
   match outcome {
@@ -150,11 +157,8 @@ fn Watcher.visit(edit self, name: Str, waiting: Waiting) {
     :already_written => {}
     :outdated =>
       Log.line("{name}: its earlier results no longer match. To convert it again, rename it")
-    :unsettled => {
-      @waiting[name] = Waiting { ..waiting, seen: none }
-      return
-    }
+    :unsettled => return :wait(Waiting { ..waiting, seen: none })
   }
 
-  @handled[name] = stat
+  :handled
 }
