@@ -12,9 +12,22 @@ pub data Campaign {
   // The folder that this run opened, and has locked if it writes results. They're only saved
   // through this, since the path may come to lead to another campaign.
   opened: io.Folder,
+  // What tells that folder from any other.
+  identity: io.Stat,
   // The crew may keep the published heights in the folder too, under these names.
   published_names: List<Text>,
   reference: Reference,
+}
+
+pub fn Campaign.new(
+  folder: Path,
+  take opened: io.Folder,
+  published_file: Path,
+  take reference: Reference,
+) -> Campaign {
+  published_names = names_of(published_file, folder)
+  identity = opened.stat() else fail io.error(folder, :missing)
+  Campaign { folder, opened, identity, published_names, reference }
 }
 
 pub type Outcome =
@@ -51,16 +64,17 @@ fn Campaign.results_file(self, name: Str) -> Path { "{@folder}/results/{name}" }
 
 // Returns the names that a file has in the folder. One that can't be looked at is left out, so it's
 // taken for an observation file, and the crew hears what's wrong with it.
-pub fn names_of(file: Path, folder: Path) -> List<Text> {
+fn names_of(file: Path, folder: Path) -> List<Text> {
   io.list_names(folder).filter(name => {
     is_observation_name(name) and (io.is_same_file("{folder}/{name}", file) catch _ { false })
   })
 }
 
-// Whether the path no longer leads to the folder. An error doesn't show that, and may pass.
-pub fn has_gone(path: Path, folder: io.Stat) -> Bool {
-  found = io.stat(path) catch _ { return false }
-  not (found is some(stat) and stat.is_same_file(folder))
+// Fails if the path no longer leads to the folder that was opened. An error doesn't show that, and
+// may pass.
+pub fn Campaign.fail_if_gone(self) {
+  found = io.stat(@folder) catch _ { return }
+  if not (found is some(stat) and stat.is_same_file(@identity)) { fail io.error(@folder, :missing) }
 }
 
 fn Campaign.is_for_observations(self, name: Str) -> Bool {

@@ -4,7 +4,7 @@
 import cli
 import file_details
 import io
-import ./campaign { Campaign, names_of }
+import ./campaign { Campaign }
 import ./geoid { Geoid }
 import ./grid { Grids }
 import ./inputs { Mistake }
@@ -92,9 +92,7 @@ fn report(options: Options) -> u8 {
 fn load_campaign(take opened: io.Folder, options: Options) -> Campaign {
   published = load_published(options.published)
   reference = Reference { geoid: load_geoid(options.grid), published, tolerance: options.tolerance }
-  folder = options.campaign.path()
-  published_names = names_of(options.published.path(), folder)
-  Campaign { folder, opened, published_names, reference }
+  Campaign(options.campaign.path(), opened, options.published.path(), reference)
 }
 
 fn load_published(file: cli.File) -> Map<Text, Height> {

@@ -2,7 +2,7 @@
 // another copy can watch it meanwhile.
 import io
 import ./benchmarks { Benchmark, ConvertedFile }
-import ./campaign { Campaign, GridLost, has_gone }
+import ./campaign { Campaign, GridLost }
 import ./output { Output }
 import ./report
 import ./results
@@ -43,8 +43,6 @@ pub fn run(campaign: Campaign, output: Output?) -> u8 {
   // An exit code of 0 or 3 never passes off an earlier file as this run's report.
   claim if succeeds and output is not none { Output.save returned _ }
 
-  folder = campaign.opened.stat() else fail io.error(campaign.folder, :missing)
-
   var files = List<ConvertedFile>(), is_complete = true
   for name in campaign.observation_names() {
     converted = campaign.convert_now(name) catch e {
@@ -61,7 +59,7 @@ pub fn run(campaign: Campaign, output: Output?) -> u8 {
   }
 
   // Otherwise some of those files might be another campaign's.
-  if has_gone(campaign.folder, folder) { fail io.error(campaign.folder, :missing) }
+  campaign.fail_if_gone()
 
   reference = campaign.reference
   observed = benchmarks.combine(files, reference.tolerance)

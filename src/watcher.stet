@@ -5,7 +5,7 @@ import io
 import system
 import tasks
 import unix
-import ./campaign { Campaign, has_gone }
+import ./campaign { Campaign }
 import ./inputs { Mistake }
 import ./results
 
@@ -40,8 +40,6 @@ type Watcher {
 
 // Runs until the folder can't be watched any longer, or the grid is lost.
 pub fn run(campaign: Campaign) {
-  folder = campaign.opened.stat() else fail io.error(campaign.folder, :missing)
-
   // The watch begins before the first listing, so that no file can arrive unseen between the two.
   var watch = file_watch.watch_tree_filtered(campaign.folder, [], is_subfolder)
   var watcher = Watcher { campaign }
@@ -50,7 +48,7 @@ pub fn run(campaign: Campaign) {
 
   var next_search = Clock.monotonic() + search_interval
   while not tasks.is_canceled() {
-    if has_gone(campaign.folder, folder) { fail io.error(campaign.folder, :missing) }
+    campaign.fail_if_gone()
     if Clock.monotonic() >= next_search {
       watcher.search() catch e { Log.line("will look again in {search_interval}: {e}") }
       next_search = Clock.monotonic() + search_interval
