@@ -3,8 +3,8 @@
 // record that the work was done, so no crash can leave the two out of step.
 import file_details
 import io
-import tasks
-import ./inputs { Observation }
+import ./conversion
+import ./inputs
 import ./results { Reference, Row }
 
 pub data Campaign {
@@ -38,28 +38,12 @@ pub type Outcome =
   // It changed as it was read, so nothing was written.
   | unsettled
 
-// The grid module failed at every attempt to convert this file, as it does if it can't reload.
-pub data GridLost { name: Text }
-
-pub GridLost is Shown {
-  fn text(self) -> LogLine { "the grid module keeps failing, so {@name} isn't converted" }
-}
-
-pub data StillOpen {}
-
-pub StillOpen is Shown {
-  fn text(self) -> LogLine { "it's open for writing" }
-}
-
-const max_attempts = 5
-const restart_pause = 1s
-
 // Programs give a file a hidden name while they save it, and Excel marks an open file with ~$.
 fn is_observation_name(name: Str) -> Bool {
   name.lower_ascii().ends_with(".csv") and not name.starts_with(".") and not name.starts_with("~$")
 }
 
-fn Campaign.file(self, name: Str) -> Path { "{@folder}/{name}" }
+pub fn Campaign.file(self, name: Str) -> Path { "{@folder}/{name}" }
 fn Campaign.results_file(self, name: Str) -> Path { "{@folder}/results/{name}" }
 
 // Returns the names that a file has in the folder. One that can't be looked at is left out, so it's
@@ -133,7 +117,7 @@ pub fn Campaign.process(self, name: Str, settled: io.Stat) -> Outcome {
     }
   }
 
-  rows = @convert_unless_changed(name, settled) else return :unsettled
+  rows = conversion.convert_unless_changed(self, name, settled) else return :unsettled
   text = results.to_csv(rows)
 
   results_file = @results_file(name)
@@ -150,37 +134,4 @@ fn Campaign.open_results(self) -> io.Folder {
   below = file_details.resolve_inside_text(@folder, "results", :follow)
   @opened.make_folders(below)
   @opened.subfolder(below)
-}
-
-// Converts a file without waiting for it to settle, and saves nothing. Returns none if the name is
-// something else's, such as a folder's.
-pub fn Campaign.convert_now(self, name: Str) -> List<Row>? {
-  stat = io.stat(@file(name)) else fail io.error(@file(name), :missing)
-  if stat.kind is not :file { return none }
-  if @is_open(name) == true { fail StillOpen {} }
-  some(@convert_unless_changed(name, stat) else fail io.error(@file(name), :changed))
-}
-
-// Returns none if the file no longer looks as it did. A writer may have come back since the caller
-// looked, and left it cut short for now.
-fn Campaign.convert_unless_changed(self, name: Str, seen: io.Stat) -> List<Row>? {
-  bytes = io.read(@file(name))
-  if io.stat(@file(name)) != seen { return none }
-  @convert_through_restarts(name, inputs.read_observations(bytes))
-}
-
-// An attempt writes nothing, so one that a crash of the grid module cuts short can just start over.
-fn Campaign.convert_through_restarts(self, name: Str, observations: [Observation]) -> List<Row> {
-  for attempt in 1..=max_attempts {
-    if attempt > 1 { _ = tasks.sleep(restart_pause) }
-    return tasks.isolated(() => {
-      @reference.geoid.reload_if_lost()
-      @reference.convert(observations)
-    }) catch stop {
-      Log.line("{name}: attempt {attempt} of {max_attempts} was stopped: {stop}")
-      continue
-    }
-  }
-
-  fail GridLost { name }
 }

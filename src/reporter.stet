@@ -2,7 +2,8 @@
 // another copy can watch it meanwhile.
 import io
 import ./benchmarks { Benchmark, ConvertedFile }
-import ./campaign { Campaign, GridLost }
+import ./campaign { Campaign }
+import ./conversion { GridLost }
 import ./output { Output }
 import ./report
 import ./results
@@ -13,6 +14,12 @@ pub data NothingToReport { folder: Path }
 
 pub NothingToReport is Shown {
   fn text(self) -> LogLine { "{@folder.display()}: there are no observations to report" }
+}
+
+data StillOpen {}
+
+StillOpen is Shown {
+  fn text(self) -> LogLine { "it's open for writing" }
 }
 
 // Whether the text is the CSV of the lines for this campaign's published heights and tolerance, and
@@ -45,17 +52,17 @@ pub fn run(campaign: Campaign, output: Output?) -> u8 {
 
   var files = List<ConvertedFile>(), is_complete = true
   for name in campaign.observation_names() {
-    converted = campaign.convert_now(name) catch e {
+    {
+      stat = io.stat(campaign.file(name)) else fail io.error(campaign.file(name), :missing)
+      if stat.kind is :file { files.push(convert_now(campaign, name, stat)) }
+    } catch e {
       match e {
         GridLost(lost) => fail lost
         else => Log.line("{name}: left out: {e}")
       }
 
       is_complete = false
-      continue
     }
-
-    if converted is some(rows) { files.push(ConvertedFile { name, rows }) }
   }
 
   // Otherwise some of those files might be another campaign's.
@@ -70,6 +77,14 @@ pub fn run(campaign: Campaign, output: Output?) -> u8 {
   text = results.to_csv(lines)
   if output is some(file) { file.save(text) } else { io.write_stdout(text) }
   if is_complete { 0 } else { left_out_exit_code }
+}
+
+// Unlike the watcher, this doesn't wait for the file to be closed, or to settle.
+fn convert_now(campaign: Campaign, name: Str, stat: io.Stat) -> ConvertedFile {
+  if campaign.is_open(name) == true { fail StillOpen {} }
+  rows = conversion.convert_unless_changed(campaign, name, stat)
+    else fail io.error(campaign.file(name), :changed)
+  ConvertedFile { name, rows }
 }
 
 fn log_unused_rows(file: ConvertedFile, observed: Map<Text, Benchmark>) {
