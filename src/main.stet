@@ -12,6 +12,7 @@ import ./output { Output }
 import ./reporter
 import ./results { Reference }
 import ./watcher
+import ./results_folder
 import ./units { Height, Tolerance }
 
 // Converts satellite heights to leveled heights, for each file that lands in a campaign folder.
@@ -160,8 +161,8 @@ spec fn was_not(path: Path, input: cli.File) -> Bool {
   any io.is_same_file(first, second) returned false { first == path and second == input.path() }
 }
 
-// Nothing else is saved but results, which `Campaign.process` has its own claims about.
-claim never uses io.Folder.save_new except [Campaign.process]
+// Nothing else is saved but results, which `convert_and_save` has its own claims about.
+claim never uses io.Folder.save_new except [results_folder.convert_and_save]
 
 // There's no other way to load a grid than the one call in `load_geoid`, and its reloads.
 claim never uses Grids.parse except [geoid.send_file]

@@ -8,6 +8,7 @@ import unix
 import ./campaign { Campaign }
 import ./inputs { Mistake }
 import ./results
+import ./results_folder
 
 // Results can only be written once, so a file mustn't be read while it's still arriving. It has to
 // stay the same for this long, even if it has been closed, since some programs reopen it to append.
@@ -145,7 +146,7 @@ fn Watcher.convert_if_complete(self, name: Str, stat: io.Stat, waiting: Waiting)
     return :handled
   }
 
-  outcome = @campaign.process(name, stat) catch Mistake(mistake) {
+  outcome = results_folder.convert_and_save(@campaign, name, stat) catch Mistake(mistake) {
     Log.line("{name}: not converted: {mistake}")
     return :handled
   }
