@@ -4,9 +4,9 @@ part proofs/report
 import csv
 import ./averages
 import ./benchmarks { Benchmark }
+import ./comparison { Status }
 import ./units { Height, Metres, Tolerance }
 
-pub type Status = ok | exceeds_tolerance | unpublished | outside_grid | not_seen | conflicting
 pub type Advice = occupy | suspect
 
 // One line of the report. The fields are its columns.
@@ -118,14 +118,11 @@ fn lines_for(entries: [Entry], tolerance: Tolerance) -> List<Line> {
 fn find_bias(entries: [Entry]) -> Metres? {
   differences = entries.filter_map(entry => {
     benchmark = try entry.observed
-    if benchmark.is_confirmed() { difference_of(benchmark, entry.published) } else { none }
+    if not benchmark.is_confirmed() { return none }
+    comparison.difference_of(benchmark.height(), entry.published)
   })
 
   if differences.size < min_benchmarks_for_bias { none } else { averages.median(differences) }
-}
-
-fn difference_of(benchmark: Benchmark, published: Height?) -> Metres? {
-  (try benchmark.height()) - (try published)
 }
 
 fn line_for(
@@ -139,34 +136,53 @@ fn line_for(
   claim result.benchmark == name and result.published_height == published
   claim result.adds_up(tolerance) and result.is_for(observed, tolerance)
 
-  var line = Line {
+  benchmark = observed else return Line {
     benchmark: name,
     published_height: published,
     status: :not_seen,
     advice: :occupy,
   }
 
-  benchmark = observed else return line
-  if benchmark.heights.is_empty() { return Line { ..line, status: :outside_grid, advice: none } }
+  if benchmark.heights.is_empty() {
+    return Line {
+      benchmark: name,
+      published_height: published,
+      status: :outside_grid,
+      advice: none,
+    }
+  }
 
-  line.occupations = benchmark.heights.size
-  line.kept = benchmark.kept.size
-  line.spread = benchmark.spread()
-  line.leveled_height = benchmark.height()
-  if line.leveled_height is some(height) {
+  leveled_height = benchmark.height()
+  if leveled_height is some(height) {
     proof averages.rounded_mean_is_near(height, benchmark.kept, tolerance)
   }
 
-  line.status = if benchmark.kept.is_empty() { :conflicting } else { :unpublished }
-  if benchmark.is_confirmed() { line.advice = none }
+  difference = comparison.difference_of(leveled_height, published)
+  status = if leveled_height is none {
+    Status.conflicting
+  } else {
+    comparison.status_of(difference, tolerance)
+  }
 
-  difference = difference_of(benchmark, published) else return line
-  line.difference = difference
-  line.status = if units.exceeds(difference, tolerance) { :exceeds_tolerance } else { :ok }
+  residual = residual_of(difference, bias)
+  Line {
+    benchmark: name,
+    occupations: benchmark.heights.size,
+    kept: benchmark.kept.size,
+    spread: benchmark.spread(),
+    leveled_height,
+    published_height: published,
+    difference,
+    status,
+    bias: if residual is none { none } else { bias },
+    residual,
+    advice: advice_for(benchmark, residual, tolerance),
+  }
+}
 
-  residual = difference - (bias else return line)
-  line.bias = bias
-  line.residual = residual
-  if benchmark.is_confirmed() and units.exceeds(residual, tolerance) { line.advice = :suspect }
-  line
+fn residual_of(difference: Metres?, bias: Metres?) -> Metres? { (try difference) - (try bias) }
+
+fn advice_for(benchmark: Benchmark, residual: Metres?, tolerance: Tolerance) -> Advice? {
+  if not benchmark.is_confirmed() { return :occupy }
+  if units.exceeds(try residual, tolerance) { :suspect } else { none }
 }

@@ -1,10 +1,9 @@
 // Turns observations into leveled heights, and compares those with the published ones.
 import csv
+import ./comparison { Status }
 import ./geoid { Geoid }
 import ./inputs { Observation }
 import ./units { Degrees, Height, Metres, Separation, Tolerance }
-
-pub type Status = ok | exceeds_tolerance | unpublished | outside_grid
 
 // One row of a results file. The fields are its columns.
 pub data Row {
@@ -47,7 +46,7 @@ spec fn Row.is_for(self, observation: Observation) -> Bool {
     and @ellipsoidal_height == observation.ellipsoidal_height
 }
 
-fn compare(
+fn row_for(
   observation: Observation,
   separation: Separation?,
   published: Height?,
@@ -56,26 +55,25 @@ fn compare(
   claim result.is_for(observation) and result.adds_up(tolerance)
   claim result.separation == separation and result.published_height == published
 
-  var row = Row {
+  leveled_height = separation.map(found => observation.ellipsoidal_height - found)
+  difference = comparison.difference_of(leveled_height, published)
+  status = if separation is none {
+    Status.outside_grid
+  } else {
+    comparison.status_of(difference, tolerance)
+  }
+
+  Row {
     benchmark: observation.benchmark,
     latitude: observation.position.latitude,
     longitude: observation.position.longitude,
     ellipsoidal_height: observation.ellipsoidal_height,
     separation,
-    leveled_height: none,
+    leveled_height,
     published_height: published,
-    difference: none,
-    status: :outside_grid,
+    difference,
+    status,
   }
-
-  leveled = observation.ellipsoidal_height - (separation else return row)
-  row.leveled_height = leveled
-  row.status = :unpublished
-
-  difference = leveled - (published else return row)
-  row.difference = difference
-  row.status = if units.exceeds(difference, tolerance) { :exceeds_tolerance } else { :ok }
-  row
 }
 
 // What a campaign's observations are converted with, and compared against.
@@ -98,7 +96,7 @@ pub fn Reference.convert(self, observations: [Observation]) -> List<Row> {
   var rows = List<Row>()
   for observation in observations {
     separation = @geoid.separation_at(observation.position)
-    rows.push(compare(observation, separation, @published.get(observation.benchmark), @tolerance))
+    rows.push(row_for(observation, separation, @published.get(observation.benchmark), @tolerance))
   }
 
   rows

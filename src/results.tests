@@ -13,8 +13,8 @@ fn observed(benchmark: Str, height: Height) -> Observation {
 
 test "a difference is flagged only beyond the tolerance, in either direction" {
   observation = observed("A", 100)
-  expect compare(observation, -16, each(115.98, 116, 116.02), 0.02).status is :ok
-  expect compare(observation, -16, each(115.9799, 116.0201), 0.02).status is :exceeds_tolerance
+  expect row_for(observation, -16, each(115.98, 116, 116.02), 0.02).status is :ok
+  expect row_for(observation, -16, each(115.9799, 116.0201), 0.02).status is :exceeds_tolerance
 }
 
 test "a results file has every kind of row" {
@@ -49,12 +49,12 @@ test "the summary counts each row once, under its own status" (
   outside_unpublished: Few,
 ) {
   observation = observed("A", 100)
-  rows = List.filled(ok, compare(observation, -16, 116, 0.02))
-    + List.filled(too_high, compare(observation, -16, 115, 0.02))
-    + List.filled(too_low, compare(observation, -16, 117, 0.02))
-    + List.filled(unpublished, compare(observation, -16, none, 0.02))
-    + List.filled(outside_published, compare(observation, none, 116, 0.02))
-    + List.filled(outside_unpublished, compare(observation, none, none, 0.02))
+  rows = List.filled(ok, row_for(observation, -16, 116, 0.02))
+    + List.filled(too_high, row_for(observation, -16, 115, 0.02))
+    + List.filled(too_low, row_for(observation, -16, 117, 0.02))
+    + List.filled(unpublished, row_for(observation, -16, none, 0.02))
+    + List.filled(outside_published, row_for(observation, none, 116, 0.02))
+    + List.filled(outside_unpublished, row_for(observation, none, none, 0.02))
   expect "{summary(rows)}"
     == "{ok} ok, {too_high + too_low} over tolerance, "
       + "{unpublished} unpublished, {outside_published + outside_unpublished} outside the grid"
@@ -62,7 +62,7 @@ test "the summary counts each row once, under its own status" (
 
 test "a benchmark's name reads back from the results, whatever is in it" (name: Text) {
   for benchmark in [name, "=A1", "K \"1\", reset", "two\r\nlines", "Å-7"] {
-    row = compare(observed(benchmark, 100), -16, 116, 0.02)
+    row = row_for(observed(benchmark, 100), -16, 116, 0.02)
     expect csv.rows(to_csv([row, row]), ',').map(cells => cells[0][..])
       == ["benchmark", benchmark, benchmark]
   }
@@ -74,6 +74,6 @@ test "a row reads back from its file exactly" (
   published: Height?,
   tolerance: Tolerance,
 ) {
-  row = compare(Observation { ..observation, benchmark: "A" }, separation, published, tolerance)
+  row = row_for(Observation { ..observation, benchmark: "A" }, separation, published, tolerance)
   expect csv.decode<Row>(to_csv([row]), ',') == [row]
 }
