@@ -47,11 +47,11 @@ pub fn read_published(bytes: [u8]) -> Map<Text, Height> {
 }
 
 // A row below the header, with a cell for each of its names.
-type Row { line: Size, cells: [Text], names: [Text] }
+type CsvRow { line: Size, cells: [Text], names: [Text] }
 
 // This reads the header itself, since `csv.named_reader` refuses what the crew's files may have: a
 // blank row that's short or above the header, and a repeated name among the other columns.
-fn for_each_row(bytes: [u8], columns: [Str], visit: fn(Row) fails Mistake) {
+fn for_each_row(bytes: [u8], columns: [Str], visit: fn(CsvRow) fails Mistake) {
   // An empty file is refused too, for lacking the first column.
   claim if succeeds and not columns.is_empty() { bytes.ends_with("\n") }
 
@@ -79,7 +79,7 @@ fn for_each_row(bytes: [u8], columns: [Str], visit: fn(Row) fails Mistake) {
   }
 
   while next_row(edit reader) {
-    row = Row { line: reader.line, cells: reader.row, names }
+    row = CsvRow { line: reader.line, cells: reader.row, names }
     if row.cells.size != names.size {
       fail mistake_in(row, "it should have {names.size} cells, as the header does")
     }
@@ -109,23 +109,23 @@ fn next_row(edit reader: csv.Reader) -> Bool {
 // start of another.
 fn may_hide_row(value: Text) -> Bool { value.has(',') and (value.has('\n') or value.has('\r')) }
 
-fn cell(row: Row, column: Str) -> Str {
+fn cell(row: CsvRow, column: Str) -> Str {
   index =
     row.names.find_where(name => name == column) else panic("for_each_row has found each column")
   unicode.trim(row.cells[index])
 }
 
-fn benchmark_in(row: Row) -> Text {
+fn benchmark_in(row: CsvRow) -> Text {
   name = cell(row, "benchmark")
   if name.is_empty() { fail mistake_in(row, "the benchmark has no name") }
   name
 }
 
-fn height_in(row: Row, column: Str) -> Height {
+fn height_in(row: CsvRow, column: Str) -> Height {
   units.read_height(cell(row, column))
     else fail mistake_in(row, "the height should be from -100000 to 100000 metres")
 }
 
-fn mistake_in(row: Row, problem: LogLine) -> Mistake {
+fn mistake_in(row: CsvRow, problem: LogLine) -> Mistake {
   Mistake { message: "line {row.line}: {problem}" }
 }

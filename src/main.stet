@@ -11,9 +11,9 @@ import ./inputs { Mistake }
 import ./output { Output }
 import ./reporter
 import ./results { Reference }
-import ./watcher
 import ./results_folder
 import ./units { Height, Tolerance }
+import ./watcher
 
 // Converts satellite heights to leveled heights, for each file that lands in a campaign folder.
 data Options {

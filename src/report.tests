@@ -1,10 +1,11 @@
 import random
 import ./benchmarks { ConvertedFile, row_at }
 import ./results { Row }
+import ./tables
 import ./units { Degrees }
 
 fn report_on(files: [ConvertedFile], published: Map<Text, Height>, tolerance: Tolerance) -> Text {
-  results.to_csv(tabulate(benchmarks.combine(files, tolerance), published, tolerance))
+  tables.to_csv(tabulate(benchmarks.combine(files, tolerance), published, tolerance))
 }
 
 fn one_file(rows: [Row]) -> List<ConvertedFile> {

@@ -6,7 +6,7 @@ import ./campaign { Campaign }
 import ./conversion { GridLost }
 import ./output { Output }
 import ./report
-import ./results
+import ./tables
 
 const left_out_exit_code = 3
 
@@ -33,7 +33,7 @@ spec fn is_report(text: [u8], campaign: Campaign) -> Bool {
           and identical(combined, observed)
           and any file in files { not file.rows.is_empty() }
       }
-      and any results.to_csv<report.Line>(printed) returned csv {
+      and any tables.to_csv<report.Line>(printed) returned csv {
         printed == lines and csv.bytes == text
       }
   }
@@ -74,7 +74,7 @@ pub fn run(campaign: Campaign, output: Output?) -> u8 {
   for file in files { log_unused_rows(file, observed) }
 
   lines = report.tabulate(observed, reference.published, reference.tolerance)
-  text = results.to_csv(lines)
+  text = tables.to_csv(lines)
   if output is some(file) { file.save(text) } else { io.write_stdout(text) }
   if is_complete { 0 } else { left_out_exit_code }
 }

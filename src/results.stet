@@ -102,18 +102,6 @@ pub fn Reference.convert(self, observations: [Observation]) -> List<Row> {
   rows
 }
 
-pub fn to_csv<R: csv.Csv>(rows: [R]) -> Text {
-  var writer = csv.Writer.for_programs(',', line_ending: :lf)
-  {
-    writer.write_header<R>()
-    for row in rows { writer.write_record(row) }
-  } catch _ {
-    panic("every field of a row fits in a cell")
-  }
-
-  writer.take_text()
-}
-
 pub fn summary(rows: [Row]) -> LogLine {
   ok = rows.count(row => row.status is :ok)
   flagged = rows.count(row => row.status is :exceeds_tolerance)

@@ -1,5 +1,6 @@
-import ./units { Position }
+import ./tables
 import ./testdata
+import ./units { Position }
 
 with Fs, Disk, FileInfo, FileControl = testdata.disk()
 
@@ -27,7 +28,7 @@ test "a results file has every kind of row" {
   far = Observation { ..observed("far", 1), position: Position { latitude: 42, longitude: -106 } }
   rows =
     reference.convert([observed("A", 100), observed("007", 100.03), observed("B, 2", -20), far])
-  expect to_csv(rows) == """
+  expect tables.to_csv(rows) == """
     benchmark,latitude,longitude,ellipsoidal_height,separation,leveled_height,published_height,difference,status
     A,40.000000000,-106.000000000,100.0000,-16.0000,116.0000,116.0100,-0.0100,ok
     007,40.000000000,-106.000000000,100.0300,-16.0000,116.0300,116.0000,0.0300,exceeds_tolerance
@@ -63,7 +64,7 @@ test "the summary counts each row once, under its own status" (
 test "a benchmark's name reads back from the results, whatever is in it" (name: Text) {
   for benchmark in [name, "=A1", "K \"1\", reset", "two\r\nlines", "Å-7"] {
     row = row_for(observed(benchmark, 100), -16, 116, 0.02)
-    expect csv.rows(to_csv([row, row]), ',').map(cells => cells[0][..])
+    expect csv.rows(tables.to_csv([row, row]), ',').map(cells => cells[0][..])
       == ["benchmark", benchmark, benchmark]
   }
 }
@@ -75,5 +76,5 @@ test "a row reads back from its file exactly" (
   tolerance: Tolerance,
 ) {
   row = row_for(Observation { ..observation, benchmark: "A" }, separation, published, tolerance)
-  expect csv.decode<Row>(to_csv([row]), ',') == [row]
+  expect csv.decode<Row>(tables.to_csv([row]), ',') == [row]
 }

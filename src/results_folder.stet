@@ -7,6 +7,7 @@ import ./campaign { Campaign }
 import ./conversion
 import ./inputs
 import ./results { Reference, Row }
+import ./tables
 
 pub type Outcome =
   | written(List<Row>)
@@ -23,7 +24,7 @@ spec fn is_conversion(campaign: Campaign, contents: [u8], text: [u8]) -> Bool {
   any Reference.convert(reference, observations) returned rows {
     identical(reference, campaign.reference)
       and inputs.read_observations(contents) returned observations
-      and any results.to_csv<Row>(printed) returned csv { printed == rows and csv.bytes == text }
+      and any tables.to_csv<Row>(printed) returned csv { printed == rows and csv.bytes == text }
   }
 }
 
@@ -55,7 +56,7 @@ pub fn convert_and_save(campaign: Campaign, name: Str, settled: io.Stat) -> Outc
   }
 
   rows = conversion.convert_unless_changed(campaign, name, settled) else return :unsettled
-  text = results.to_csv(rows)
+  text = tables.to_csv(rows)
 
   earlier = results_file(campaign, name)
   if io.exists(earlier) {
