@@ -32,7 +32,7 @@ test "the largest tolerance keeps everything" {
   expect without_strays([-100_200, 0, 100_200], 922337203685477.5807).size == 3
 }
 
-// The ticket's rule, word for word. It needs no order.
+// A slow model of README.md's rule for a benchmark's height. It needs no order.
 pub fn model_kept(heights: [Metres], tolerance: Tolerance) -> List<Metres> {
   total = heights.sum(height => height.units)
   distances = heights.map(height => (height.units * heights.size - total).abs())

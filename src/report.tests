@@ -50,7 +50,7 @@ fn Drawn.new(edit rng: random.Rng) -> Drawn {
   Drawn { rows, published, tolerance: Metres.units(rng.below(5)) }
 }
 
-// The rest of the model follows the ticket's words, one benchmark at a time.
+// The rest of the model follows README.md's account of the report, one benchmark at a time.
 fn Drawn.heights(self, name: Str) -> List<Metres> {
   var counted = List<Row>()
   for row in @rows.filter(row => row.benchmark == name and row.leveled_height is not none) {
