@@ -46,6 +46,7 @@
 - A file that can't be read, or whose results can't be saved, is tried again every minute. That includes a symbolic link that leads out of the campaign folder.
 - A file that changes keeps its first results, even if it now has a mistake. If it would now get other results, the command says that they no longer match, as it does under another run's grid, tolerance or published heights. Results go by name, so a renamed file counts as a new one.
 - Results that were removed are written again at the next start, or when their observation file next changes or is touched.
+- An idle watcher notices within five seconds that its folder has gone, or been replaced.
 
 ### The report
 - A report also leaves out a file that changes as it's read or is gone by then, and a link that leads nowhere or out of the folder. It tries each file once. It uses a file that the system can't say is open, such as another user's.
@@ -55,6 +56,3 @@
 - A report is saved as a hidden file beside FILE, which is then renamed. So both FILE and its folder have to be writable, and a pipe or a device is refused, except for /dev/null. A kill may leave the hidden file until the next save.
 - FILE keeps its permissions. If it's a symbolic link, the link stays, and the file that it leads to is replaced or created. Of two runs that save to one FILE, the last to finish wins.
 - FILE is only looked at once the report is ready. If the disk fails just after the rename, the exit code is 1 although FILE holds the new report.
-
-### Exit codes
-- Messages go to standard error. The exit code is 2 for a wrong command line, which includes `--output` without `--report`, and 3 for a report that left a file out. It's 1 if the grid or the published heights can't be read or are refused, another copy is watching the folder (unless this is a report), the folder goes away or is replaced (an idle command notices within five seconds), the grid module fails five attempts at one file, or a report has no file to use, or can't be printed or saved. It's 101 if the module crashes during the first load, or the process that restarts it is killed.
