@@ -123,7 +123,7 @@ The module itself refuses a reload if the grid file's checksum has changed. The 
 - **Refusing a grid.** Tests show that a grid is refused at the start, with a reason, if it's in a place that can't be used or has a node of -88.8888, however that's spelled.
 - **Getting results.** It isn't proved that a file ever gets its results. Tests show which files count as observations, and that each is noticed, even in a burst or when the system doesn't report it, and is left until it's closed and has settled. They check the counts in its message, and that removed results are written again. Other users' files and network folders are only simulated.
 - **The campaign folder.** Tests show that a second watcher is kept out, and that the command stops if its folder goes away. They also show that results go in results/ in the folder that the run locked, even if another has taken its place.
-- **Crashes of the grid module.** Tests show that a watcher and a report both survive them, and keep to their grid even if its file is edited. The built program is held up for 20 seconds at each stage of a reload, to see that it waits.
+- **Crashes of the grid module.** Tests show that a watcher and a report both survive them, and that a watcher keeps to its grid even if the file is edited. The built program is held up for 20 seconds at each stage of a reload, to see that it waits.
 - **The disk.** The proofs trust Stet's library to make the saves. Tests show that results and a saved report are whole after a kill, a power cut or a full disk, and that a file gets its results in the end.
 - **What a report says.** It isn't proved that every usable file is used, or that every occupation is counted. Nor is it proved that the bias is right, or that a line has one when it should, and a `suspect` depends on both. Tests cover those, as well as just which occupations are set aside, the spread, the status of a benchmark with no height, the messages and the exit code. The numbers are compared with a slow model, and checked on a million rows.
 - **Saving a report.** Tests show that FILE has just the bytes that would have been printed, that a run with no report leaves it alone, and that it stays whole when two runs save it at once. They show that a report and a watcher don't disturb each other, and that a FILE that leads into the campaign folder through a link is refused. A link that's changed just as the report is saved, or a second mount of the folder, isn't noticed.
